@@ -1,0 +1,20 @@
+# Notes
+
+## Open questions about the spec
+- **Which is "the shortest route" when several tie?** All of them have to ruin the ox. A route's
+  length is its number of moves, and a turn counts as one, as a step does.
+- **Do houses keep off the rain?** No. The spec names only eaves as shelter.
+- **May the ox stand still?** The spec names steps and turns. Waiting is allowed too, so that an oven
+  can be used without shuffling to and fro. It counts as a move, and the rain keeps falling.
+
+## Rules that must always hold
+1. A panel's dampness is a whole number that comes only from the rain and the drying that it has had.
+2. The rain wets only the panels that face the wind and aren't under eaves, and an oven dries only
+   the panel that's turned toward it.
+3. My ox never goes through a house or an oven. It can turn exactly when every square that it would
+   sweep is clear.
+4. Every town that I'm given can be won.
+5. I can never win by just taking a shortest route.
+6. An ox that has been soaked through never wins, and a move that's refused or taken back leaves no
+   mark on it.
+7. If I follow the hints, I win.
