@@ -1,0 +1,1 @@
+fn main() { Console.print("Paper Ox in Drizzle") }

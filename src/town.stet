@@ -1,0 +1,45 @@
+// The streets that the ox walks through. North is up, so y grows toward the south.
+
+pub table Direction | dx: Int | dy: Int {
+  north             | 0       | -1
+  east              | 1       | 0
+  south             | 0       | 1
+  west              | -1      | 0
+}
+
+pub table Direction.right(self) -> Direction {
+  :north => :east
+  :east  => :south
+  :south => :west
+  :west  => :north
+}
+
+pub fn Direction.opposite(self) -> Direction { @right().right() }
+pub fn Direction.left(self) -> Direction { @opposite().right() }
+
+pub data Square { x: Int, y: Int }
+
+pub fn Square.toward(self, direction: Direction) -> Square {
+  Square { x: @x + direction.dx, y: @y + direction.dy }
+}
+
+pub table Tile | is_clear: Bool {
+  street       | true
+  eaves        | true
+  festival     | true
+  house        | false
+  oven         | false
+}
+
+pub data Town {
+  rows: List<List<Tile>>,
+  wind: Direction,  // This is where the wind comes from.
+}
+
+// Everything beyond the edge of the map is houses.
+pub fn Town.tile(self, square: Square) -> Tile {
+  row = @rows.get(square.y) else return :house
+  row.get(square.x) else :house
+}
+
+pub fn Town.is_clear(self, square: Square) -> Bool { @tile(square).is_clear }
