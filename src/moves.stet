@@ -1,0 +1,75 @@
+// Where the ox stands, and how it steps and turns. The rain plays no part here.
+import ./town { Direction, Square, Town }
+
+pub type Move = forward | back | left | right | wait
+
+// The ox's hind end is on the square (x, y), and its head is on the next one that it's facing.
+pub data Pose { x: Size, y: Size, facing: Direction }
+
+pub fn Pose.hind(self) -> Square { Square { x: @x, y: @y } }
+pub fn Pose.head(self) -> Square { @hind().toward(@facing) }
+
+pub fn Pose.fits(self, town: Town) -> Bool { town.is_clear(@hind()) and town.is_clear(@head()) }
+
+// The ox has to come in head first.
+pub fn Pose.has_arrived(self, town: Town) -> Bool { town.tile(@head()) is :festival }
+
+// Returns the first square that's in the way of a move.
+pub fn Pose.obstacle(self, town: Town, move: Move) -> Square? {
+  match move {
+    :forward => unless_clear(town, @head().toward(@facing))
+    :back => unless_clear(town, @hind().toward(@facing.opposite()))
+    :left => @obstacle_to_swing(town, @facing.left())
+    :right => @obstacle_to_swing(town, @facing.right())
+    :wait => none
+  }
+}
+
+// The hind end stays put, while the head swings through the corner and comes to rest beside it.
+fn Pose.obstacle_to_swing(self, town: Town, side: Direction) -> Square? {
+  unless_clear(town, @head().toward(side)) else unless_clear(town, @hind().toward(side))
+}
+
+fn unless_clear(town: Town, square: Square) -> Square? {
+  if town.is_clear(square) { none } else { square }
+}
+
+// Returns none if something is in the way.
+pub fn Pose.after(self, town: Town, move: Move) -> Pose? {
+  claim if @fits(town) and result is some(next) { next.fits(town) }
+
+  // A turn is allowed exactly when the whole two-by-two block that it sweeps is clear.
+  claim if @fits(town) and move is :left {
+    (result is not none) == is_block_clear(town, self, @facing.dy, -@facing.dx)
+  }
+
+  claim if @fits(town) and move is :right {
+    (result is not none) == is_block_clear(town, self, -@facing.dy, @facing.dx)
+  }
+
+  if @obstacle(town, move) is not none { return none }
+  match move {
+    :forward => @shifted(@facing)
+    :back => @shifted(@facing.opposite())
+    :left => Pose { ..self, facing: @facing.left() }
+    :right => Pose { ..self, facing: @facing.right() }
+    :wait => self
+  }
+}
+
+fn Pose.shifted(self, direction: Direction) -> Pose? {
+  Square { x, y } = @hind().toward(direction)
+  Pose { x: try Size.of(x), y: try Size.of(y), facing: @facing }
+}
+
+// The block is the ox's own two squares, and the two that lie (dx, dy) away from them.
+spec fn is_block_clear(town: Town, pose: Pose, dx: Int, dy: Int) -> Bool {
+  every along in 0..2 {
+    every across in 0..2 {
+      town.is_clear(Square {
+        x: pose.x + along * pose.facing.dx + across * dx,
+        y: pose.y + along * pose.facing.dy + across * dy,
+      })
+    }
+  }
+}
