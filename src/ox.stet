@@ -1,0 +1,112 @@
+// The ox's panels, and what the rain and the ovens do to them.
+import ./moves { Move, Pose }
+import ./town { Direction, Square, Town }
+
+pub const soaked = 6  // A panel that's this damp is soaked through.
+pub const oven_drying = 2
+
+pub type Dampness = Int where 0 <= it <= soaked
+
+// There's a panel on each of the six outer edges of the ox's two squares.
+pub table Panel  | title: Str {
+  face           | "face"
+  left_shoulder  | "left shoulder"
+  right_shoulder | "right shoulder"
+  left_haunch    | "left haunch"
+  right_haunch   | "right haunch"
+  tail           | "tail"
+}
+
+pub fn Panel.square(self, pose: Pose) -> Square {
+  match self {
+    :face | :left_shoulder | :right_shoulder => pose.head()
+    :left_haunch | :right_haunch | :tail => pose.hind()
+  }
+}
+
+pub fn Panel.direction(self, pose: Pose) -> Direction {
+  match self {
+    :face => pose.facing
+    :left_shoulder | :left_haunch => pose.facing.left()
+    :right_shoulder | :right_haunch => pose.facing.right()
+    :tail => pose.facing.opposite()
+  }
+}
+
+pub fn Panel.faces_wind(self, town: Town, pose: Pose) -> Bool { @direction(pose) == town.wind }
+
+pub fn Panel.is_rained_on(self, town: Town, pose: Pose) -> Bool {
+  @faces_wind(town, pose) and town.tile(@square(pose)) is not :eaves
+}
+
+pub fn Panel.faces_oven(self, town: Town, pose: Pose) -> Bool {
+  town.tile(@square(pose).toward(@direction(pose))) is :oven
+}
+
+// Returns the panel's dampness once the ox has spent a move in this pose.
+fn Panel.weathered(self, dampness: Dampness, town: Town, pose: Pose) -> Dampness {
+  require dampness < soaked
+
+  rain = if @is_rained_on(town, pose) { 1 } else { 0 }
+  drying = if @faces_oven(town, pose) { oven_drying } else { 0 }
+  max(dampness + rain - drying, 0)
+}
+
+pub data Ox { pose: Pose, panels: [Dampness; 6] = [0; 6] }
+
+pub fn Ox.dampness(self, panel: Panel) -> Dampness { @panels[Int(panel)] }
+
+pub fn Ox.is_ruined(self) -> Bool {
+  any i in 0..6 { @panels[i] == soaked }
+}
+
+pub fn Ox.has_won(self, town: Town) -> Bool { @pose.has_arrived(town) and not @is_ruined() }
+
+// Makes the move, and then lets the weather act where it ends. Returns none if something is in the
+// way, or if the ox is already ruined.
+pub fn Ox.after(self, town: Town, move: Move) -> Ox? {
+  claim (result is none) == (@is_ruined() or @pose.after(town, move) is none)
+  claim if result is some(next) { @pose.after(town, move) == next.pose }
+  claim if result is some(next) {
+    every panel: Panel {
+      next.dampness(panel) == max(@dampness(panel) + change(town, next.pose, panel), 0)
+    }
+  }
+
+  // A panel that's sheltered, or turned from the wind, never gets wetter.
+  claim if result is some(next) {
+    every panel: Panel {
+      if next.dampness(panel) > @dampness(panel) {
+        panel.direction(next.pose) == town.wind and town.tile(panel.square(next.pose)) != :eaves
+      }
+    }
+  }
+
+  if @is_ruined() { return none }
+  pose = try @pose.after(town, move)
+  var panels = @panels
+  for panel in Panel.all {
+    panels[Int(panel)] = panel.weathered(@dampness(panel), town, pose)
+  }
+
+  Ox { pose, panels }
+}
+
+// What one move in a pose does to a panel, worked out from coordinates alone.
+spec fn change(town: Town, pose: Pose, panel: Panel) -> Int {
+  (ahead_x, ahead_y) = (pose.facing.dx, pose.facing.dy)
+  (along, out_x, out_y) = match panel {
+    :face => (1, ahead_x, ahead_y)
+    :left_shoulder => (1, ahead_y, -ahead_x)
+    :right_shoulder => (1, -ahead_y, ahead_x)
+    :left_haunch => (0, ahead_y, -ahead_x)
+    :right_haunch => (0, -ahead_y, ahead_x)
+    :tail => (0, -ahead_x, -ahead_y)
+  }
+
+  (x, y) = (pose.x + along * ahead_x, pose.y + along * ahead_y)
+  is_windward = out_x == town.wind.dx and out_y == town.wind.dy
+  is_wetted = is_windward and town.tile(Square { x, y }) != :eaves
+  is_dried = town.tile(Square { x: x + out_x, y: y + out_y }) == :oven
+  (if is_wetted { 1 } else { 0 }) - (if is_dried { 2 } else { 0 })
+}

@@ -1,0 +1,47 @@
+import ./pictures { drawn_town }
+
+// The panels are in the order face, left and right shoulder, left and right haunch, tail.
+const eastward = Pose { x: 1, y: 1, facing: :east }
+
+fn after_waiting(town: Town, panels: [Dampness; 6] = [0; 6]) -> [Dampness; 6] {
+  (Ox { pose: eastward, panels }.after(town, :wait) else panic("it can wait")).panels
+}
+
+test "the rain wets the panels that face the wind" {
+  expect after_waiting(drawn_town("#### #..#", :north)) == [0, 1, 0, 1, 0, 0]
+  expect after_waiting(drawn_town("#### #..#", :south)) == [0, 0, 1, 0, 1, 0]
+  expect after_waiting(drawn_town("#### #..#", :east)) == [1, 0, 0, 0, 0, 0]
+  expect after_waiting(drawn_town("#### #..#", :west)) == [0, 0, 0, 0, 0, 1]
+}
+
+test "eaves shelter just the half that's under them, and dry nothing" {
+  expect after_waiting(drawn_town("#### #.=#"), [2; 6]) == [2, 2, 2, 3, 2, 2]
+  expect after_waiting(drawn_town("#### #=.#"), [2; 6]) == [2, 3, 2, 2, 2, 2]
+}
+
+test "an oven dries only the panel that's turned toward it" {
+  expect after_waiting(drawn_town("#### #==O"), [3; 6]) == [1, 3, 3, 3, 3, 3]
+  expect after_waiting(drawn_town("#O## #==#"), [3; 6]) == [3, 3, 3, 1, 3, 3]
+  expect after_waiting(drawn_town("#### #==# ##O#"), [3; 6]) == [3, 3, 1, 3, 3, 3]
+  expect after_waiting(drawn_town("O##O #==# O##O"), [3; 6]) == [3; 6]
+}
+
+test "a panel gets no drier than dry" {
+  expect after_waiting(drawn_town("#### O==O"), [1, 0, 0, 0, 0, 0]) == [0; 6]
+}
+
+test "an oven outdoes the rain, even at the last moment" {
+  expect after_waiting(drawn_town("##O# #..#"), [0, 5, 0, 0, 0, 0]) == [0, 4, 0, 1, 0, 0]
+}
+
+test "the weather acts where a move ends" {
+  turned = Ox { pose: eastward }.after(drawn_town("#..# #..#"), :left)
+  expect turned?.panels == [1, 0, 0, 0, 0, 0]
+}
+
+test "an ox that's soaked as it arrives hasn't won, and goes no further" {
+  town = drawn_town("#### #..*", :east)
+  ox = Ox { pose: eastward, panels: [5, 0, 0, 0, 0, 0] }.after(town, :forward) else panic("clear")
+  expect ox.pose.has_arrived(town) and ox.is_ruined() and not ox.has_won(town)
+  expect ox.after(town, each(Move.all)) is none
+}
