@@ -27,29 +27,201 @@ fn is_no_worse(one: Ox, other: Ox) -> Bool {
   one.pose == other.pose and every i in 0..6 { one.panels[i] <= other.panels[i] }
 }
 
-fn Search.offer(edit self, ox: Ox, route: [Move], move: Move) {
-  edit rivals = @by_pose.get_or_insert(ox.pose, [])
-  for rival in rivals {
-    if is_no_worse(@visits[rival].ox, ox) { return }
+fn Search.has_no_worse(self, ox: Ox) -> Bool {
+  claim if result {
+    any visit in @visits { is_no_worse(visit.ox, ox) }
   }
 
-  rivals.push(@visits.size)
-  @visits.push(Visit { ox, route: route + [move] })
+  rivals = @by_pose.get(ox.pose) else return false
+  for rival in rivals {
+    if is_no_worse(@visits[rival].ox, ox) { return true }
+  }
+
+  false
+}
+
+fn Search.add(edit self, take visit: Visit) {
+  @by_pose.get_or_insert(visit.ox.pose, []).push(@visits.size)
+  @visits.push(visit)
+}
+
+// Adds the oxen that are one move on from a visit.
+fn Search.expand(edit self, town: Town, from: Visit) {
+  proved require every visit in @visits { visit.route.size <= from.route.size + 1 }
+
+  claim extends(@visits, old @visits)
+  claim every i in (old @visits).size..@visits.size { is_step(town, from, @visits[i]) }
+  claim is_expanded(town, @visits, from)
+
+  spec before = @visits
+  for done, move in Move.all {
+    invariant extends(@visits, before)
+    invariant every i in before.size..@visits.size { is_step(town, from, @visits[i]) }
+    invariant every k in 0..done { is_tried(town, @visits, from, Move.all[k]) }
+
+    next = from.ox.after(town, move) else continue
+    if next.is_ruined() or @has_no_worse(next) { continue }
+    spec earlier = @visits
+    @add(Visit { ox: next, route: from.route + [move] })
+    prove is_no_worse(@visits[earlier.size].ox, next)
+    prove every k in 0..done { is_tried(town, @visits, from, Move.all[k]) } by {
+      stays_tried(town, earlier, @visits, from, Move.all[k])
+    }
+  }
 }
 
 pub fn best_route(town: Town, start: Ox) -> List<Move>? {
-  if start.is_ruined() { return none }
-  var search = Search { visits: [Visit { ox: start, route: [] }] }, at = 0
-  while at < search.visits.size {
-    visit = copy search.visits[at]
-    if visit.ox.pose.has_arrived(town) { return visit.route }
-    for move in Move.all {
-      next = visit.ox.after(town, move) else continue
-      if not next.is_ruined() { search.offer(next, visit.route, move) }
+  claim if result is some(route) { wins(town, start, route) }
+
+  // It finds a route whenever there is one, and no route that wins is shorter.
+  claim every other: List<Move> {
+    if wins(town, start, other) { result is some(route) and route.size <= other.size }
+  }
+
+  if start.is_ruined() {
+    prove every other: List<Move> { not wins(town, start, other) } by {
+      stays_ruined(town, start, other)
     }
 
+    return none
+  }
+
+  var search = Search { visits: [Visit { ox: start, route: [] }] }, at = 0
+  while at < search.visits.size {
+    invariant is_searched(town, start, search.visits, at)
+
+    visit = copy search.visits[at]
+    if visit.ox.pose.has_arrived(town) {
+      prove every other: List<Move> {
+        if wins(town, start, other) { visit.route.size <= other.size }
+      } by {
+        misses_nothing(town, start, search.visits, at, other)
+      }
+
+      return visit.route
+    }
+
+    spec before = search.visits
+    search.expand(town, visit)
+    proof advances(town, start, before, search.visits, at)
     at += 1
   }
 
+  prove every other: List<Move> { not wins(town, start, other) } by {
+    misses_nothing(town, start, search.visits, at, other)
+  }
+
   none
+}
+
+spec fn extends(later: [Visit], earlier: [Visit]) -> Bool {
+  later.size >= earlier.size and every i in 0..earlier.size { later[i] == earlier[i] }
+}
+
+spec fn is_step(town: Town, from: Visit, to: Visit) -> Bool {
+  not to.ox.is_ruined()
+    and to.route.size == from.route.size + 1
+    and to.route[..from.route.size] == from.route
+    and from.ox.after(town, to.route[from.route.size]) == to.ox
+}
+
+// Some visit does at least as well as this ox, in at most this many moves.
+spec fn is_covered(visits: [Visit], ox: Ox, moves: Int) -> Bool {
+  any i in 0..visits.size {
+    is_no_worse(visits[i].ox, ox) and visits[i].route.size <= moves
+  }
+}
+
+spec fn is_tried(town: Town, visits: [Visit], from: Visit, move: Move) -> Bool {
+  next = from.ox.after(town, move) else return true
+  next.is_ruined() or is_covered(visits, next, from.route.size + 1)
+}
+
+spec fn is_expanded(town: Town, visits: [Visit], from: Visit) -> Bool {
+  every move: Move { is_tried(town, visits, from, move) }
+}
+
+// What holds of the search once it has dealt with the visits before `at`.
+spec fn is_searched(town: Town, start: Ox, visits: [Visit], at: Int) -> Bool {
+  0 <= at <= visits.size
+    and is_covered(visits, start, 0)
+    and every visit in visits {
+      followed(town, start, visit.route) == visit.ox and not visit.ox.is_ruined()
+    }
+    and every i in 0..at {
+      not visits[i].ox.pose.has_arrived(town) and is_expanded(town, visits, visits[i])
+    }
+    and every i in 0..visits.size {
+      every j in i..visits.size { visits[i].route.size <= visits[j].route.size }
+    }
+    and (at == visits.size
+      or every visit in visits { visit.route.size <= visits[at].route.size + 1 })
+}
+
+proof fn stays_covered(earlier: [Visit], later: [Visit], ox: Ox, moves: Int) {
+  require extends(later, earlier)
+  claim if is_covered(earlier, ox, moves) { is_covered(later, ox, moves) }
+}
+
+proof fn stays_tried(town: Town, earlier: [Visit], later: [Visit], from: Visit, move: Move) {
+  require extends(later, earlier)
+  claim if is_tried(town, earlier, from, move) { is_tried(town, later, from, move) }
+
+  if from.ox.after(town, move) is some(next) {
+    stays_covered(earlier, later, next, from.route.size + 1)
+  }
+}
+
+proof fn advances(town: Town, start: Ox, earlier: [Visit], later: [Visit], at: Int) {
+  require is_searched(town, start, earlier, at), at < earlier.size, extends(later, earlier)
+  require every i in earlier.size..later.size { is_step(town, earlier[at], later[i]) }
+  require is_expanded(town, later, earlier[at]), not earlier[at].ox.pose.has_arrived(town)
+  claim is_searched(town, start, later, at + 1)
+
+  stays_covered(earlier, later, start, 0)
+  prove every i in 0..at { is_expanded(town, later, later[i]) } by {
+    prove every move: Move { is_tried(town, later, later[i], move) } by {
+      stays_tried(town, earlier, later, earlier[i], move)
+    }
+  }
+}
+
+proof fn stays_ruined(town: Town, start: Ox, route: [Move]) {
+  require start.is_ruined()
+  claim followed(town, start, route) is none or followed(town, start, route) == start
+
+  if route.size > 0 { stays_ruined(town, start, route[..route.size - 1]) }
+}
+
+// An ox that starts drier stays drier, so the search loses nothing by passing over the wetter one.
+proof fn drier_stays_drier(town: Town, drier: Ox, wetter: Ox, move: Move) {
+  require is_no_worse(drier, wetter)
+  claim if wetter.after(town, move) is some(wet) {
+    drier.after(town, move) is some(dry) and is_no_worse(dry, wet)
+  }
+}
+
+// A safe route is matched by a visit, unless it's longer than the search has looked so far.
+proof fn misses_nothing(town: Town, start: Ox, visits: [Visit], at: Int, route: [Move]) {
+  require is_searched(town, start, visits, at)
+  claim if followed(town, start, route) is some(ox) and not ox.is_ruined() {
+    is_covered(visits, ox, route.size) or (at < visits.size and visits[at].route.size < route.size)
+  }
+
+  if route.last() is some(move) {
+    misses_nothing(town, start, visits, at, route[..route.size - 1])
+    if followed(town, start, route[..route.size - 1]) is some(before) {
+      prove every i in 0..at {
+        if is_no_worse(visits[i].ox, before)
+            and visits[i].route.size < route.size
+            and before.after(town, move) is some(ox)
+            and not ox.is_ruined() {
+          is_covered(visits, ox, route.size)
+        }
+      } by {
+        drier_stays_drier(town, visits[i].ox, before, move)
+        prove is_tried(town, visits, visits[i], move)
+      }
+    }
+  }
 }
