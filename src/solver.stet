@@ -20,7 +20,22 @@ data Visit { ox: Ox, route: List<Move> }
 // least as dry on every panel.
 type Search {
   visits: List<Visit>,  // These are in the order that they were found, which is shortest first.
-  by_pose: Map<Pose, List<Size>> = Map(),  // The values are positions in `visits`.
+  driest: Map<Pose, List<Rival>> = Map(),  // It leaves out those that a later visit has beaten.
+}
+
+// A pose can have thousands of rivals, so each is kept in a form that one subtraction can compare.
+data Rival { packed: u64, visit: Size }
+
+fn packed(ox: Ox) -> u64 {
+  var bytes: u64 = 0
+  for dampness in ox.panels { bytes = (bytes << 8) | u64(dampness) }
+  bytes
+}
+
+// A byte keeps the top bit that it's lent only if it's at least as large as the one taken from it.
+fn is_bytewise_at_most(one: u64, other: u64) -> Bool {
+  top_bits: u64 = 0x8080_8080_8080
+  (((other | top_bits) -% one) & top_bits) == top_bits
 }
 
 fn is_no_worse(one: Ox, other: Ox) -> Bool {
@@ -32,16 +47,23 @@ fn Search.has_no_worse(self, ox: Ox) -> Bool {
     any visit in @visits { is_no_worse(visit.ox, ox) }
   }
 
-  rivals = @by_pose.get(ox.pose) else return false
-  for rival in rivals {
-    if is_no_worse(@visits[rival].ox, ox) { return true }
+  rivals = @driest.get(ox.pose) else return false
+  wanted = packed(ox)
+  for rival in reverse rivals {
+    // Confirming a match here means that the search's proof needn't rely on the index.
+    if is_bytewise_at_most(rival.packed, wanted) and is_no_worse(@visits[rival.visit].ox, ox) {
+      return true
+    }
   }
 
   false
 }
 
 fn Search.add(edit self, take visit: Visit) {
-  @by_pose.get_or_insert(visit.ox.pose, []).push(@visits.size)
+  newcomer = Rival { packed: packed(visit.ox), visit: @visits.size }
+  edit rivals = @driest.get_or_insert(visit.ox.pose, [])
+  rivals.retain(rival => not is_bytewise_at_most(newcomer.packed, rival.packed))
+  rivals.push(newcomer)
   @visits.push(visit)
 }
 

@@ -1,0 +1,44 @@
+import ./town { Square }
+
+fn count(town: Town, wanted: Tile) -> Int {
+  town.rows.sum(row => row.count(tile => tile == wanted))
+}
+
+test "any number gives a whole town, and always the same one" {
+  (number, scale) = (each(0, 1, 2, 3, -1, Int.max_value()), each(Scale.all))
+  puzzle = generate(number, scale)
+  expect puzzle == generate(number, scale)
+  expect count(puzzle.town, :festival) == 1 and count(puzzle.town, :oven) == scale.ovens
+
+  // Houses close the town in on every side.
+  (height, width) = (puzzle.town.rows.size, puzzle.town.rows[0].size)
+  for y in 0..height {
+    for x in 0..width {
+      if x == 0 or y == 0 or x == width - 1 or y == height - 1 {
+        expect not puzzle.town.is_clear(Square { x, y })
+      }
+    }
+  }
+}
+
+test "different numbers give different towns" {
+  var towns = List<Town>()
+  for number in 1..=30 { towns.push_unique(generate(number, :small).town) }
+  expect towns.size == 30
+}
+
+test "the best route wins, and the shortest soaks a panel" (number: Int) {
+  puzzle = generate(number, :small)
+  expect outcome(puzzle, puzzle.best).has_won(puzzle.town)
+  expect outcome(puzzle, puzzle.shortest).is_ruined()
+}
+
+fn outcome(puzzle: Puzzle, route: [Move]) -> Ox {
+  var ox = Ox { pose: puzzle.start }
+  for move in route {
+    if ox.is_ruined() { break }
+    ox = ox.after(puzzle.town, move) else panic("the route is blocked")
+  }
+
+  ox
+}

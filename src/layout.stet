@@ -1,0 +1,129 @@
+// Lays out a random town, which may or may not make a puzzle.
+//
+// The streets are one square wide, and meet at a lattice of junctions. The ox can turn only where
+// houses have been cleared to make a yard, and each yard allows only some turns.
+import random { Rng }
+import ./moves { Pose }
+import ./town { Direction, Square, Tile, Town }
+
+// How many junctions a town has, and how many ovens.
+pub table Scale | across: Int | down: Int | ovens: Int {
+  small         | 3           | 2         | 2
+  medium        | 4           | 3         | 3
+  large         | 5           | 4         | 5
+}
+
+const margin = 2  // This leaves room for a yard and a house beyond the outermost streets.
+
+pub data Layout { town: Town, start: Pose }
+
+pub fn random_layout(edit rng: Rng, scale: Scale) -> Layout {
+  xs = street_positions(edit rng, scale.across)
+  ys = street_positions(edit rng, scale.down)
+  (width, height) = (xs[xs.size - 1] + margin + 1, ys[ys.size - 1] + margin + 1)
+  var town = Town {
+    rows: List.filled(height, List.filled(width, Tile.house)),
+    wind: pick(edit rng, Direction.all),
+  }
+
+  for row, y in ys {
+    for column, x in xs {
+      junction = Square { x, y }
+      if column + 1 < xs.size {
+        maybe_add_street(edit town, edit rng, junction, :east, xs[column + 1] - x)
+      }
+
+      if row + 1 < ys.size {
+        maybe_add_street(edit town, edit rng, junction, :south, ys[row + 1] - y)
+      }
+    }
+  }
+
+  for y in ys {
+    for x in xs { add_yards(edit town, edit rng, Square { x, y }) }
+  }
+
+  // The ox starts at one side of the town, and the festival is on another street at the other.
+  (west, east) = (xs[0], xs[xs.size - 1])
+  is_eastward = rng.chance(0.5)
+  start = Pose {
+    x: if is_eastward { west } else { east },
+    y: pick(edit rng, ys),
+    facing: pick(edit rng, Direction.all),
+  }
+
+  festival = Square {
+    x: if is_eastward { east } else { west },
+    y: pick(edit rng, ys.filter(y => y != start.y)),
+  }
+
+  put(edit town, festival, :festival)
+
+  add_ovens(edit town, edit rng, scale.ovens)
+  Layout { town, start }
+}
+
+fn pick<T: Copy>(edit rng: Rng, choices: [T]) -> T { choices[rng.below(choices.size)] }
+fn put(edit town: Town, square: Square, tile: Tile) { town.rows[square.y][square.x] = tile }
+
+fn street_positions(edit rng: Rng, count: Int) -> List<Int> {
+  var positions = List<Int>(), position = margin
+  for _ in 0..count {
+    positions.push(position)
+    position += rng.between(4, 5)
+  }
+
+  positions
+}
+
+// Some streets are left out, and about half of the rest have a stretch of eaves.
+fn maybe_add_street(
+  edit town: Town,
+  edit rng: Rng,
+  from: Square,
+  direction: Direction,
+  length: Int,
+) {
+  if rng.chance(0.15) { return }
+  eaves_from = rng.between(1, length - 2)
+  eaves_length = if rng.chance(0.55) { rng.between(2, 4) } else { 0 }
+  var square = from
+  for along in 0..=length {
+    if eaves_from <= along < eaves_from + eaves_length {
+      put(edit town, square, :eaves)
+    } else {
+      clear(edit town, square)
+    }
+
+    square = square.toward(direction)
+  }
+}
+
+fn clear(edit town: Town, square: Square) {
+  if not town.is_clear(square) { put(edit town, square, :street) }
+}
+
+// Clears some of the two-by-two blocks that have a corner at the junction, and a street along them.
+fn add_yards(edit town: Town, edit rng: Rng, junction: Square) {
+  for side in Direction.all {
+    (one, other) = (junction.toward(side), junction.toward(side.right()))
+    if (town.is_clear(one) or town.is_clear(other)) and rng.chance(0.4) {
+      for square in [one, other, one.toward(side.right())] { clear(edit town, square) }
+    }
+  }
+}
+
+// Turns some of the houses that stand beside a street into bakeries.
+fn add_ovens(edit town: Town, edit rng: Rng, count: Int) {
+  var sites = List<Square>()
+  for y, row in town.rows {
+    for x, tile in row {
+      square = Square { x, y }
+      if tile is :house and Direction.all.any(side => town.is_clear(square.toward(side))) {
+        sites.push(square)
+      }
+    }
+  }
+
+  for site in rng.sample(sites, count) { put(edit town, site, :oven) }
+}
