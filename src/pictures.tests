@@ -1,4 +1,6 @@
 // Lets a test draw its town.
+import ./moves { Pose }
+import ./puzzle { Puzzle }
 import ./town { Direction, Tile, Town }
 
 table tile_for(symbol: u8) -> Tile {
@@ -12,4 +14,11 @@ table tile_for(symbol: u8) -> Tile {
 // A space separates the rows.
 pub fn drawn_town(picture: Str, wind: Direction = :north) -> Town {
   Town { rows: picture.words().map(row => row.bytes.map(symbol => tile_for(symbol))), wind }
+}
+
+// A straight street with an oven under its eaves. It's won by "ffffffwfwfffff", and walking
+// straight through soaks the left side.
+pub fn bakery_street() -> Puzzle {
+  town = drawn_town("#######O###### ......===....* ##############")
+  Puzzle.of(town, Pose { x: 0, y: 1, facing: :east }) else panic("it's a puzzle")
 }

@@ -1,0 +1,80 @@
+// One attempt at a puzzle: the moves so far, and the ox as it was after each.
+import ./moves { Move }
+import ./ox { Ox }
+import ./puzzle { Puzzle }
+import ./solver { followed, wins }
+import ./town { Square }
+
+pub type Walk { pub readonly puzzle: Puzzle, pub readonly route: List<Move>, trail: List<Ox> }
+  // The ox is just what the moves that still stand have made it.
+  claim @trail.size == @route.size + 1
+  claim every i in 0..@trail.size {
+    followed(@puzzle.town, Ox { pose: @puzzle.start }, @route[..i]) == @trail[i]
+  }
+
+pub type Status = walking | ruined | won
+pub type Refusal = blocked(Square) | finished
+
+pub fn Walk.new(take puzzle: Puzzle) -> Walk {
+  Walk { route: [], trail: [Ox { pose: puzzle.start }], puzzle }
+}
+
+pub fn Walk.ox(self) -> Ox {
+  claim followed(@puzzle.town, Ox { pose: @puzzle.start }, @route) == result
+
+  @trail[@route.size]
+}
+
+pub fn Walk.status(self) -> Status {
+  claim (result is :won) == wins(@puzzle.town, Ox { pose: @puzzle.start }, @route)
+  claim if result is :won {
+    every panel: ox.Panel { @ox().dampness(panel) < ox.soaked }
+  }
+
+  claim if result is :won { @route.size > @puzzle.shortest.size }
+
+  if @ox().is_ruined() { :ruined } else if @ox().has_won(@puzzle.town) { :won } else { :walking }
+}
+
+pub fn Walk.refusal(self, move: Move) -> Refusal? {
+  if @status() is not :walking { return :finished }
+  :blocked(try @ox().pose.obstacle(@puzzle.town, move))
+}
+
+pub fn Walk.make(edit self, move: Move) {
+  claim fails
+    == ((old self).status() is not :walking or (old self).ox().after(@puzzle.town, move) is none)
+  claim if fails { self == old self } else { @route == old @route + [move] }
+  claim @puzzle == old @puzzle
+
+  if @refusal(move) is some(refusal) { fail refusal }
+  next = @ox().after(@puzzle.town, move) else panic("a move that isn't refused can be made")
+  @route.push(move)
+  @trail.push(next)
+}
+
+pub fn Walk.take_back(edit self, count: Size) {
+  require count <= @route.size
+
+  claim @route == (old @route)[..(old @route).size - count] and @puzzle == old @puzzle
+
+  @route.truncate(@route.size - count)
+  @trail.truncate(@route.size + 1)
+}
+
+pub type Hint =
+  | go_on(List<Move>)  // This is the quickest way to win from here.
+  | take_back(Size)    // There's no way to win until this many moves are taken back.
+
+pub fn Walk.hint(self) -> Hint {
+  claim if result is :go_on(route) { wins(@puzzle.town, @ox(), route) }
+  claim every other: List<Move> {
+    if wins(@puzzle.town, @ox(), other) { result is :go_on(route) and route.size <= other.size }
+  }
+
+  if solver.best_route(@puzzle.town, @ox()) is some(route) { return :go_on(route) }
+
+  // The start can be won, and once a walk is lost it stays lost, so bisect for the fatal move.
+  first_lost = @trail.partition_point(ox => solver.best_route(@puzzle.town, ox) is not none)
+  :take_back(@trail.size - first_lost)
+}

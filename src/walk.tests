@@ -1,0 +1,58 @@
+import ./generator
+import ./pictures { bakery_street }
+
+fn after_steps(count: Int) -> Walk {
+  var walk = Walk(bakery_street())
+  for _ in 0..count { walk.make(:forward) }
+  walk
+}
+
+test "a blocked move is refused, and costs nothing" {
+  var walk = after_steps(2)
+  expect walk.make(:left) fails :blocked(Square { x: 3, y: 0 })
+  expect walk == after_steps(2)
+}
+
+test "a ruined walk is over until a move is taken back" {
+  var walk = after_steps(11)
+  expect walk.status() == :ruined
+  expect walk.make(:back) fails :finished
+  walk.take_back(1)
+  expect walk == after_steps(10) and walk.status() == :walking
+}
+
+test "a walk that's won is over" {
+  var walk = after_steps(0)
+  for move in bakery_street().best { walk.make(move) }
+  expect walk.status() == :won and walk.hint() == :go_on([])
+  expect walk.make(:wait) fails :finished
+}
+
+test "a hint goes back only as far as it must" {
+  // After 9 steps the ox can still back up to the oven, and after 10 it can't.
+  expect after_steps(9).hint() is :go_on([:back, ..])
+  expect after_steps(10).hint() == :take_back(1)
+  expect after_steps(11).hint() == :take_back(2)
+}
+
+test "after any blunders, following the hints wins" (number: u8, blunders: List<Move>) {
+  var walk = Walk(generator.generate(number, :small))
+  for move in blunders {
+    walk.make(move) catch _ {}
+  }
+
+  if walk.hint() is :take_back(count) {
+    walk.take_back(count - 1)
+    expect walk.hint() == :take_back(1)
+    walk.take_back(1)
+  }
+
+  :go_on(route) = walk.hint() else panic("the hint didn't go back far enough")
+  for left in reverse 1..=route.size {
+    :go_on(rest) = walk.hint() else panic("a hint led to a dead end")
+    expect rest.size == left
+    walk.make(rest[0])
+  }
+
+  expect walk.status() == :won
+}
