@@ -5,7 +5,7 @@ import ./town { Direction, Square, Tile, Town }
 
 table symbol(tile: Tile) -> Str {
   :street   => " . "
-  :eaves    => "==="
+  :eaves    => ":::"
   :festival => "***"
   :house    => "###"
   :oven     => "OVN"
@@ -18,7 +18,7 @@ table arrow(direction: Direction) -> Str {
   :west  => "<"
 }
 
-pub const legend = "(>) head  (o) hind end  === eaves  OVN oven  *** festival  ### houses"
+pub const legend = "(>) head  (o) hind end  ::: eaves  OVN oven  *** festival  ### houses"
 
 // Arrows along the windward edge show which way the rain is driving.
 pub fn map(town: Town, pose: Pose) -> List<Text> {
@@ -42,7 +42,7 @@ fn draw_square(town: Town, pose: Pose, square: Square) -> Text {
   if square != pose.head() and square != pose.hind() { return symbol(tile) }
   part = if square == pose.head() { arrow(pose.facing) } else { "o" }
   match tile {
-    :eaves => "={part}="
+    :eaves => "[{part}]"
     :festival => "*{part}*"
     else => "({part})"
   }
@@ -103,7 +103,7 @@ pub fn choices(town: Town, pose: Pose) -> Text {
   open.map(move => describe(pose, move)).join(", ")
 }
 
-fn describe(pose: Pose, move: Move) -> Text {
+pub fn describe(pose: Pose, move: Move) -> Text {
   match move {
     :forward => "f (step {pose.facing.name})"
     :back => "b (step {pose.facing.opposite().name})"

@@ -4,7 +4,7 @@ const eastward = Pose { x: 0, y: 1, facing: :east }
 
 test "the map shows the ox, and the eaves that it's under" {
   expect map(drawn_town("#O## =.=*"), eastward)
-    == ["   v  v  v  v", "  ###OVN######", "  =o=(>)===***"]
+    == ["   v  v  v  v", "  ###OVN######", "  [o](>):::***"]
 }
 
 test "the rain comes in from the wind's side" {

@@ -1,0 +1,176 @@
+// A sitting at the game. It takes the player's commands, and returns the lines to print.
+import ./commands { Command, NewTown }
+import ./generator
+import ./layout { Scale }
+import ./moves { Move }
+import ./ox { Panel, oven_drying, soaked }
+import ./town { Square }
+import ./view
+import ./walk { Hint, Refusal, Walk }
+
+pub type Session { number: Int, scale: Scale, walk: Walk }
+
+pub fn Session.new(number: Int, scale: Scale) -> Session {
+  Session { number, scale, walk: Walk(generator.generate(number, scale)) }
+}
+
+pub fn Session.welcome(self) -> List<Text> {
+  opening: List<Text> = [
+    "PAPER OX IN DRIZZLE",
+    "Bring the ox head first to the festival. The rain wets the panels that face",
+    "the wind, and one that reaches {soaked} is soaked through. Type moves such as ffrfl,",
+    "or help for the rules.",
+    "",
+  ]
+
+  opening + @introduce_town()
+}
+
+pub fn Session.respond(edit self, command: Command) -> List<Text> {
+  match command {
+    :walk(route) => @make_moves(route)
+    :undo(count) => @take_back(count)
+    :restart => @take_back(@walk.route.size)
+    :hint => [@hint()]
+    :solve => ["From the start, a quickest safe route is {commands.spell(@walk.puzzle.best)}."]
+    :look => @scene()
+    :new_town(wanted) => @move_to(wanted)
+    :help => help
+    :quit => ["Good night."]
+  }
+}
+
+// Stops at the first move that's refused.
+fn Session.make_moves(edit self, route: [Move]) -> List<Text> {
+  var log = List<Text>(), notes = List<Text>()
+  for done, move in route {
+    before = @walk.ox()
+    @walk.make(move) catch refusal {
+      notes.push(match refusal {
+        :blocked(square) => @explain_obstacle(move, square)
+        :finished => "This walk is over."
+      })
+
+      if done > 0 {
+        notes.push("Moves not made: {commands.spell(route[done..])}")
+      }
+
+      break
+    }
+
+    log.push(view.log_row(@walk.route.size, move, before, @walk.ox()))
+  }
+
+  if log.is_empty() { return notes + @standing() }
+  view.log_heading + log + notes + [""] + @scene()
+}
+
+fn Session.explain_obstacle(self, move: Move, square: Square) -> Text {
+  thing = if @walk.puzzle.town.tile(square) is :oven { "an oven" } else { "a house" }
+  if move is :left | :right {
+    "There's no room to turn {move.name}: the head would swing into {thing}."
+  } else {
+    "The ox can't step {move.name}: {thing} is in the way."
+  }
+}
+
+fn Session.take_back(edit self, count: Size) -> List<Text> {
+  made = @walk.route.size
+  if made == 0 { return ["The ox is still at the start."] }
+  if count > made {
+    return ["You've made only {made.with_noun("move", "moves")}."]
+  }
+
+  @walk.take_back(count)
+  ["Took back {count.with_noun("move", "moves")}.", ""] + @scene()
+}
+
+fn Session.hint(self) -> Text {
+  match @walk.hint() {
+    :go_on(route) => {
+      move = route.first() else return "The ox is already at the festival."
+      left = route.size.with_noun("move", "moves")
+      "Try {view.describe(@walk.ox().pose, move)}. The festival is {left} away."
+    }
+    :take_back(count) => "There's no safe way on from here. Type undo {count}."
+  }
+}
+
+fn Session.move_to(edit self, wanted: NewTown) -> List<Text> {
+  following = @number.checked_add(1) else 1  // After the last town, it starts again.
+  self = Session(wanted.number else following, wanted.scale else @scale)
+  @introduce_town()
+}
+
+fn Session.introduce_town(self) -> List<Text> {
+  puzzle = @walk.puzzle
+  heading: List<Text> = [
+    "Town {@number} ({@scale.name}). The rain drives in from the {puzzle.town.wind.name}.",
+    "The shortest way takes {puzzle.shortest.size} moves, and ruins the ox. A safe one takes {puzzle.best.size}.",
+    view.legend,
+    "",
+  ]
+
+  heading + @scene()
+}
+
+fn Session.scene(self) -> List<Text> {
+  (town, ox) = (@walk.puzzle.town, @walk.ox())
+  view.map(town, ox.pose) + [""] + view.panels(town, ox) + [""] + @standing()
+}
+
+// Says how the walk stands, and what the player can do next.
+fn Session.standing(self) -> List<Text> {
+  (puzzle, ox, made) = (@walk.puzzle, @walk.ox(), @walk.route.size)
+  match @walk.status() {
+    :walking => ["Move {made + 1}: {view.choices(puzzle.town, ox.pose)}"]
+    :ruined => {
+      torn = Panel.all.filter(panel => ox.dampness(panel) == soaked).map(panel => panel.title)
+      [
+        "The rain soaks through the {torn.join(" and the ")}.",
+        "The ox folds up in the street. Type undo, restart or hint.",
+      ]
+    }
+    :won => {
+      verdict = if made == puzzle.best.size {
+        "Nobody could do it in fewer."
+      } else {
+        "It can be done in {puzzle.best.size}."
+      }
+
+      [
+        "Drums! Lanterns! The ox dances into the festival after {made} moves.",
+        "{verdict} Type new for the next town.",
+      ]
+    }
+  }
+}
+
+const help: List<Text> = [
+  "Bring the ox's head onto the festival without letting any panel reach {soaked}.",
+  "",
+  "  f, b   step forward or back",
+  "  l, r   turn to the ox's left or right",
+  "  w      wait where you are",
+  "",
+  "Type as many as you like on a line, as in ffrfl. In a turn the hind end stays",
+  "put and the head swings round it, so both squares marked x have to be clear:",
+  "",
+  "  (^) x     r     .  .",
+  "  (o) x    -->   (o)(>)",
+  "",
+  "After every move, each panel that faces the wind gains 1, unless its half of",
+  "the ox is under eaves, which the map shows as [>] or [o]. A panel that's right",
+  "beside an oven, and faces it, loses {oven_drying}. Nothing else shelters or dries, but",
+  "an ox that turns round and walks backward shows the wind its other side.",
+  "",
+  "  {view.legend}",
+  "",
+  "  undo [N]             take back a move, or N of them",
+  "  restart              take back every move",
+  "  hint                 suggest the next move",
+  "  solve                give away a whole route",
+  "  map                  show the town and the panels again",
+  "  new [NUMBER] [SIZE]  go to another town: small, medium or large",
+  "  quit",
+]

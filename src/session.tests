@@ -1,0 +1,73 @@
+import ./pictures { bakery_street }
+
+// Types the lines in turn, and returns the answer to the last.
+fn answer(lines: [Str]) -> Text {
+  var session = Session { number: 7, scale: :small, walk: Walk(bakery_street()) }, last = ""
+  for line in lines { last = session.respond(commands.parse(line)).join("\n") }
+  last
+}
+
+test "every move is reported, and a blocked one stops the line" {
+  expect answer(["fflff"]) == """
+                          shoulders     haunches
+         move     face   left  right   left  right   tail
+       1 forward   0      1+     0      1+     0      0
+       2 forward   0      2+     0      2+     0      0
+    There's no room to turn left: the head would swing into a house.
+    Moves not made: lff
+
+       v  v  v  v  v  v  v  v  v  v  v  v  v  v
+      #####################OVN##################
+       .  . (o)(>) .  . ::::::::: .  .  .  . ***
+      ##########################################
+
+      face           [      ] 0 dry       faces east
+      left shoulder  [~~    ] 2 damp      faces north, in the rain
+      right shoulder [      ] 0 dry       faces south
+      left haunch    [~~    ] 2 damp      faces north, in the rain
+      right haunch   [      ] 0 dry       faces south
+      tail           [      ] 0 dry       faces west
+
+    Move 3: f (step east), b (step west), w (wait)
+    """
+}
+
+test "a refusal says what's in the way" {
+  expect answer(["b"]).starts_with("The ox can't step back: a house is in the way.\nMove 1:")
+  expect answer(["ffffff", "l"]).contains("the head would swing into an oven")
+}
+
+test "a ruin names the panels, and ends the walk" {
+  expect answer(["fffffffffff"]).contains("through the left shoulder and the left haunch.\n")
+  expect answer(["fffffffffff", "b"]).starts_with("This walk is over.\n")
+}
+
+test "a win says whether it could have been quicker" {
+  expect answer(["ffffffwfwfffff"]).contains("after 14 moves.\nNobody could do it in fewer.")
+  expect answer(["ffffffwwfwfffff"]).contains("after 15 moves.\nIt can be done in 14.")
+}
+
+test "undo and restart bring back the earlier scene" {
+  expect answer(["fff", "undo 2"]) == "Took back 2 moves.\n\n" + answer(["f", "map"])
+  expect answer(["fff", "restart"]) == "Took back 3 moves.\n\n" + answer(["map"])
+  expect answer(["f", "undo 2"]) == "You've made only 1 move."
+  expect answer(["f", "undo 2", "map"]) == answer(["f", "map"])
+  expect answer([each("undo", "restart")]) == "The ox is still at the start."
+}
+
+test "hints, and the whole answer" {
+  expect answer(["hint"]) == "Try f (step east). The festival is 14 moves away."
+  expect answer(["fffffffffff", "hint"]) == "There's no safe way on from here. Type undo 2."
+  expect answer(["ffffffwfwfffff", "hint"]) == "The ox is already at the festival."
+  expect answer(["ff", "solve"]) == "From the start, a quickest safe route is fffffffbffffff."
+}
+
+test "new goes on to the next town, and keeps what isn't named" {
+  expect answer(["new"]).starts_with("Town 8 (small).")
+  expect answer(["new medium", "new 3"]).starts_with("Town 3 (medium).")
+  expect answer(["new {Int.max_value()}", "new"]).starts_with("Town 1 (small).")
+}
+
+test "everything fits in 80 columns" {
+  for line in answer([each("help", "new large", "fffffffffff")]).lines() { expect line.size <= 80 }
+}
