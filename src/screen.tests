@@ -1,0 +1,152 @@
+// A second player, who knows only the help text and what's on the screen. It shares none of the
+// game's rules, so it checks that the map and the numbers tell the truth.
+import ./commands
+import ./layout { Scale }
+import ./session { Session }
+
+type Point = (Int, Int)
+
+data Model {
+  squares: Map<Point, Text> = Map(),
+  head: Point = (0, 0),
+  hind: Point = (0, 0),
+  upwind: Point = (0, 0),
+  panels: List<Int> = [0, 0, 0, 0, 0, 0],
+}
+
+fn plus(a: Point, b: Point) -> Point { (a.0 + b.0, a.1 + b.1) }
+fn minus(a: Point, b: Point) -> Point { (a.0 - b.0, a.1 - b.1) }
+
+fn read_screen(lines: [Text]) -> Model {
+  var model = Model {}
+  for (name, upwind) in [
+    ("north", (0, -1)),
+    ("east", (1, 0)),
+    ("south", (0, 1)),
+    ("west", (-1, 0)),
+  ] {
+    if lines.any(line => line.ends_with("in from the {name}.")) { model.upwind = upwind }
+  }
+
+  for y, line in lines {
+    if not line.contains("###") or line.contains("houses") { continue }
+    for x in 0..(line.size - 2) / 3 {
+      cell = line[2 + 3 * x..5 + 3 * x]
+      if cell[1] == 'o' { model.hind = (x, y) }
+      if "^>v<".has(cell[1]) { model.head = (x, y) }
+      model.squares[(x, y)] = if cell[0] == '[' { ":::" } else { cell }
+    }
+  }
+
+  model
+}
+
+fn Model.shows(self, point: Point, cell: Str) -> Bool { @squares[point] == cell }
+
+// Returns false if there's no room.
+fn Model.play(edit self, key: u8) -> Bool {
+  ahead = minus(@head, @hind)
+  left = (ahead.1, -ahead.0)
+  right = (-ahead.1, ahead.0)
+  (head, hind, corner) = match key {
+    'f' => (plus(@head, ahead), @head, @head)
+    'b' => (@hind, minus(@hind, ahead), @hind)
+    'l' => (plus(@hind, left), @hind, plus(@head, left))
+    'r' => (plus(@hind, right), @hind, plus(@head, right))
+    else => (@head, @hind, @head)
+  }
+
+  if [head, hind, corner].any(point => @shows(point, "###") or @shows(point, "OVN")) {
+    return false
+  }
+
+  (@head, @hind) = (head, hind)
+  @weather()
+  true
+}
+
+fn Model.weather(edit self) {
+  ahead = minus(@head, @hind)
+  behind = minus(@hind, @head)
+  left = (ahead.1, -ahead.0)
+  right = (-ahead.1, ahead.0)
+  edges = [
+    (@head, ahead),
+    (@head, left),
+    (@head, right),
+    (@hind, left),
+    (@hind, right),
+    (@hind, behind),
+  ]
+  for i, (square, outward) in edges {
+    if outward == @upwind and not @shows(square, ":::") { @panels[i] += 1 }
+    if @shows(plus(square, outward), "OVN") { @panels[i] = max(@panels[i] - 2, 0) }
+  }
+}
+
+fn Model.is_at_festival(self) -> Bool { @shows(@head, "***") }
+
+// Spreads out a move at a time, taking no notice of how wet the ox gets.
+fn fewest_moves(start: Model) -> Int {
+  var model = copy start, places = Set.of([(start.head, start.hind)]), moves = 0
+  while not places.any(place => start.shows(place.0, "***")) {
+    for place in places.keys() {
+      for key in "fblr".bytes {
+        (model.head, model.hind) = place
+        if model.play(key) { places.add((model.head, model.hind)) }
+      }
+    }
+
+    moves += 1
+  }
+
+  moves
+}
+
+fn say(edit session: Session, line: Str) -> List<Text> { session.respond(commands.parse(line)) }
+
+// Plays one key in both, and compares the log, the panels, the map and the ending.
+fn play_both(edit session: Session, edit model: Model, key: u8) {
+  lines = say(edit session, "{Char(key)}")
+  if not model.play(key) {
+    expect lines[0].contains("no room to turn") or lines[0].contains("can't step")
+    return
+  }
+
+  expect lines[2].words().list()[2..].map(word => Int(word[0] - '0')) == model.panels
+  gauges = lines.filter(line => line.contains(" faces "))
+  expect gauges.map(line => line.count("~")) == model.panels
+
+  drawn = read_screen(lines)
+  expect drawn.head.0 == model.head.0
+    and minus(drawn.head, drawn.hind) == minus(model.head, model.hind)
+
+  is_ruined = model.panels.has(6)
+  expect lines.any(line => line.contains("folds up")) == is_ruined
+  expect lines.any(line => line.contains("Drums!")) == (model.is_at_festival() and not is_ruined)
+}
+
+test "the screen agrees with the help, whatever is typed" (number: u8, picks: List<u8>) {
+  var session = Session(number, :small)
+  var model = read_screen(session.welcome())
+  for pick in picks {
+    if model.panels.has(6) or model.is_at_festival() { break }
+    play_both(edit session, edit model, "fblrw"[pick % 5])
+  }
+}
+
+test "the route that's given away wins, and the heading's numbers are right" {
+  var session = Session(each(1..=8), each(Scale.all))
+  welcome = session.welcome()
+  var model = read_screen(welcome)
+  shortest = fewest_moves(model)
+
+  route = say(edit session, "solve")[0].cut_last(' ').1 else panic("the route is the last word")
+  keys = route.trim_suffix(".")
+  expect welcome.has(
+    "The shortest way takes {shortest} moves, and ruins the ox. A safe one takes {keys.size}."
+  )
+
+  for key in keys.bytes { play_both(edit session, edit model, key) }
+  expect model.is_at_festival() and not model.panels.has(6)
+}
