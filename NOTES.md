@@ -18,3 +18,15 @@
 6. An ox that has been soaked through never wins, and a move that's refused or taken back leaves no
    mark on it.
 7. If I follow the hints, I win.
+
+## Other rules that a player would notice
+- The rain acts where a move ends, including the move that reaches the festival, which has no roof.
+  The ox starts dry.
+- A panel that faces both the rain and an oven loses 1 in all, and can't be soaked on that move.
+- A line with a typing mistake is refused whole. A blocked move costs nothing, and drops the rest of
+  its line, as a win or a ruin does.
+- Asking to undo more moves than were made changes nothing.
+- The best route always has more turns than the shortest one that was found, and is at most twice as
+  long. In a medium or large town, it would be longer or impossible without the ovens.
+- `new` goes to the next town number, at the same size. Nothing is saved between runs.
+- The end of the input ends the game, as `quit` does, with exit code 0.
