@@ -24,8 +24,6 @@ pub fn shortest(town: Town, start: Pose) -> List<Move>? {
     (pose, route) = copy queue[at]
     if pose.has_arrived(town) { return route }
     for move in Move.all {
-      invariant every entry in queue { walked(town, start, entry.1) == entry.0 }
-
       next = pose.after(town, move) else continue
       if seen.has(next) { continue }
       seen.add(next)

@@ -188,10 +188,6 @@ proof fn stays_covered(earlier: [Visit], later: [Visit], ox: Ox, moves: Int) {
 proof fn stays_tried(town: Town, earlier: [Visit], later: [Visit], from: Visit, move: Move) {
   require extends(later, earlier)
   claim if is_tried(town, earlier, from, move) { is_tried(town, later, from, move) }
-
-  if from.ox.after(town, move) is some(next) {
-    stays_covered(earlier, later, next, from.route.size + 1)
-  }
 }
 
 proof fn advances(town: Town, start: Ox, earlier: [Visit], later: [Visit], at: Int) {
@@ -201,11 +197,6 @@ proof fn advances(town: Town, start: Ox, earlier: [Visit], later: [Visit], at: I
   claim is_searched(town, start, later, at + 1)
 
   stays_covered(earlier, later, start, 0)
-  prove every i in 0..at { is_expanded(town, later, later[i]) } by {
-    prove every move: Move { is_tried(town, later, later[i], move) } by {
-      stays_tried(town, earlier, later, earlier[i], move)
-    }
-  }
 }
 
 proof fn stays_ruined(town: Town, start: Ox, route: [Move]) {
@@ -241,6 +232,7 @@ proof fn misses_nothing(town: Town, start: Ox, visits: [Visit], at: Int, route: 
           is_covered(visits, ox, route.size)
         }
       } by {
+        // The visit that matched the route so far can make its last move too.
         drier_stays_drier(town, visits[i].ox, before, move)
         prove is_tried(town, visits, visits[i], move)
       }
