@@ -41,3 +41,13 @@ test "only the head arrives" {
   expect northward.has_arrived(drawn_town("... .*. ..."))
   expect not northward.has_arrived(drawn_town("... ... .*."))
 }
+
+test "the ox can't back onto the festival" {
+  expect Pose { x: 2, y: 0, facing: :east }.after(drawn_town(".*.."), :back) is none
+}
+
+test "a turn may swing through the festival, and that isn't arriving" {
+  town = drawn_town(".. .*")
+  turned = Pose { x: 0, y: 0, facing: :east }.after(town, :right) else panic("there's room")
+  expect turned == Pose { x: 0, y: 0, facing: :south } and not turned.has_arrived(town)
+}

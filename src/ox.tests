@@ -45,3 +45,24 @@ test "an ox that's soaked as it arrives hasn't won, and goes no further" {
   expect ox.pose.has_arrived(town) and ox.is_ruined() and not ox.has_won(town)
   expect ox.after(town, each(Move.all)) is none
 }
+
+test "a step forward onto the festival wins" {
+  town = drawn_town("..*")
+  ox = Ox { pose: Pose { x: 0, y: 0, facing: :east } }.after(town, :forward) else panic("clear")
+  expect ox.has_won(town)
+}
+
+test "an ox with its back to the festival has to turn round to win" {
+  (town, start) = (drawn_town(".*.. ...."), Ox { pose: Pose { x: 2, y: 0, facing: :east } })
+  expect start.after(town, :back) is none
+
+  halfway = start.after(town, :right) else panic("there's room")
+  ox = halfway.after(town, :right) else panic("there's room")
+  expect ox.has_won(town) and ox.panels == [0, 0, 1, 0, 1, 1]
+}
+
+test "the ox can back up to the festival, and no further" {
+  town = drawn_town(".*...")
+  ox = Ox { pose: Pose { x: 3, y: 0, facing: :east } }.after(town, :back) else panic("clear")
+  expect ox.panels == [0, 1, 0, 1, 0, 0] and ox.after(town, :back) is none
+}

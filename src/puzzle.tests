@@ -28,6 +28,14 @@ test "a town is refused if no route is safe, or there's no route at all" {
   expect Puzzle.of(drawn_town("#### ..#*"), start) is none
 }
 
+test "a town is refused if the only way to the festival is to back in" {
+  expect Puzzle.of(drawn_town(".*..."), Pose { x: 3, y: 0, facing: :east }) is none
+
+  // An ox that backed down this street, and stopped at the oven, would get there in one piece.
+  town = drawn_town("#######O###### ......===...*.")
+  expect Puzzle.of(town, Pose { x: 1, y: 1, facing: :west }) is none
+}
+
 test "a town is refused if the ox starts in a wall" {
   expect Puzzle.of(drawn_town("#######O###### #.....===....*"), start) is none
 }

@@ -17,3 +17,9 @@ test "a festival behind the ox is out of reach until it can turn round" {
   expect shortest(drawn_town("*.. ..."), Pose { x: 1, y: 0, facing: :east })
     == [Move.right, Move.right]
 }
+
+test "backing across the festival isn't a way to it" {
+  expect shortest(drawn_town(".*..."), Pose { x: 3, y: 0, facing: :east }) is none
+  expect shortest(drawn_town(".*.. ...."), Pose { x: 2, y: 0, facing: :east })
+    == [Move.right, Move.right]
+}

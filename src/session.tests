@@ -1,8 +1,10 @@
-import ./pictures { bakery_street }
+import ./moves { Pose }
+import ./pictures { bakery_street, drawn_town }
+import ./puzzle { Puzzle }
 
 // Types the lines in turn, and returns the answer to the last.
-fn answer(lines: [Str]) -> Text {
-  var session = Session { number: 7, scale: :small, walk: Walk(bakery_street()) }, last = ""
+fn answer(lines: [Str], puzzle: Puzzle = bakery_street()) -> Text {
+  var session = Session { number: 7, scale: :small, walk: Walk(puzzle) }, last = ""
   for line in lines { last = session.respond(commands.parse(line)).join("\n") }
   last
 }
@@ -35,6 +37,30 @@ test "every move is reported, and a blocked one stops the line" {
 test "a refusal says what's in the way" {
   expect answer(["b"]).starts_with("The ox can't step back: a house is in the way.\nMove 1:")
   expect answer(["ffffff", "l"]).contains("the head would swing into an oven")
+}
+
+// The ox has its back to a festival in column 1. A session needs a town that can be won, so the
+// street goes on east, past a bakery, to a second one.
+fn back_to_festival(hind_column: Size) -> Puzzle {
+  town = drawn_town("#########O###### .*......===....*")
+  Puzzle.of(town, Pose { x: hind_column, y: 1, facing: :east }) else panic("it's a puzzle")
+}
+
+test "a step back onto the festival is refused, and costs nothing" {
+  puzzle = back_to_festival(2)
+  expect answer(["b"], puzzle) == """
+    The ox can't step back: it has to enter the festival head first.
+    Move 1: f (step east), w (wait)
+    """
+  expect answer(["b", "map"], puzzle) == answer(["map"], puzzle)
+}
+
+test "a step back onto the festival drops the rest of its line" {
+  expect answer(["bbf"], back_to_festival(3)).lines()[2..5] == [
+    "   1 back      0      1+     0      1+     0      0",
+    "The ox can't step back: it has to enter the festival head first.",
+    "Moves not made: bf",
+  ]
 }
 
 test "a ruin names the panels, and ends the walk" {

@@ -25,3 +25,7 @@ test "a ruined ox has no route, even at the festival" {
   expect best_route(drawn_town(".*"), Ox { ..dry_ox, panels: [6, 0, 0, 0, 0, 0] }) is none
   expect spelled(best_route(drawn_town(".*"), dry_ox)) == ""
 }
+
+test "backing across the festival isn't a safe route" {
+  expect best_route(drawn_town(".*..."), Ox { pose: Pose { x: 3, y: 0, facing: :east } }) is none
+}

@@ -37,3 +37,7 @@ test "the choices are the moves that there's room for" {
   expect choices(drawn_town(".. .. .."), Pose { x: 1, y: 1, facing: :south })
     == "b (step north), r (face west), w (wait)"
 }
+
+test "a step back onto the festival isn't offered" {
+  expect choices(drawn_town(".*.."), Pose { x: 2, y: 0, facing: :east }) == "w (wait)"
+}

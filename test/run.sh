@@ -6,12 +6,23 @@ expect_text() {
   grep -qF -- "$2" "$1" || { echo "expected '$2', but got: $(tail -n 30 "$1")"; exit 1; }
 }
 
-# The route that the game gives away wins, at every size.
+# The route that the game gives away wins head first, in the announced number of moves. It's typed
+# a move to a line, so that the map is drawn after each.
 for size in small medium large; do
-  for town in $(seq 1 20); do
+  for town in $(seq 1 200); do
     route=$(echo solve | "$PROGRAM" "$town" --size "$size" | sed -n 's/.* route is \(.*\)\.$/\1/p')
-    echo "$route" | "$PROGRAM" "$town" --size "$size" > out
+    echo "$route" | fold -w 1 | "$PROGRAM" "$town" --size "$size" > out
+    expect_text out "A safe one takes ${#route}."
+    expect_text out "dances into the festival after ${#route} moves."
     expect_text out 'Nobody could do it in fewer.'
+    case $route in
+      *[flr]) ;;
+      *) echo "town $town ($size): $route doesn't end head first"; exit 1 ;;
+    esac
+    if grep -qF '*o*' out; then
+      echo "town $town ($size): $route puts the hind end on the festival"
+      exit 1
+    fi
   done
 done
 
