@@ -11,8 +11,8 @@ pub fn Pose.head(self) -> Square { @hind().toward(@facing) }
 
 pub fn Pose.fits(self, town: Town) -> Bool { town.is_clear(@hind()) and town.is_clear(@head()) }
 
-// The ox has to come in head first.
 pub fn Pose.has_arrived(self, town: Town) -> Bool { town.tile(@head()) is :festival }
+pub fn Pose.has_hind_on_festival(self, town: Town) -> Bool { town.tile(@hind()) is :festival }
 
 // Returns the first square that's in the way of a move.
 pub fn Pose.obstacle(self, town: Town, move: Move) -> Square? {
@@ -37,6 +37,11 @@ fn unless_clear(town: Town, square: Square) -> Square? {
 // Returns none if something is in the way.
 pub fn Pose.after(self, town: Town, move: Move) -> Pose? {
   claim if @fits(town) and result is some(next) { next.fits(town) }
+
+  // Whatever the move, the hind end doesn't get to the festival before the head does.
+  claim if not @has_hind_on_festival(town) and not @has_arrived(town) and result is some(next) {
+    not next.has_hind_on_festival(town)
+  }
 
   // A turn is allowed exactly when the whole two-by-two block that it sweeps is clear.
   claim if @fits(town) and move is :left {

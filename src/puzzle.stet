@@ -12,7 +12,7 @@ pub type Puzzle {
   pub readonly shortest: List<Move>,
   pub readonly best: List<Move>,
 }
-  claim @start.fits(@town)
+  claim @start.fits(@town) and not @start.has_hind_on_festival(@town)
 
   // A safe route exists, and `best` is the quickest.
   claim solver.wins(@town, Ox { pose: @start }, @best)
@@ -39,4 +39,15 @@ pub proof fn no_shortest_route_wins(puzzle: Puzzle, route: List<Move>) {
   }
 
   claim not solver.wins(puzzle.town, Ox { pose: puzzle.start }, route)
+}
+
+// The route that's given away, whose length is announced, never puts the hind end on the festival.
+pub proof fn best_enters_head_first(puzzle: Puzzle, made: Size) {
+  require made <= puzzle.best.size
+  claim if solver.followed(puzzle.town, Ox { pose: puzzle.start }, puzzle.best[..made])
+      is some(ox) {
+    not ox.pose.has_hind_on_festival(puzzle.town)
+  }
+
+  if made > 0 { best_enters_head_first(puzzle, made - 1) }
 }

@@ -36,6 +36,7 @@ test "a town is refused if the only way to the festival is to back in" {
   expect Puzzle.of(town, Pose { x: 1, y: 1, facing: :west }) is none
 }
 
-test "a town is refused if the ox starts in a wall" {
+test "a town is refused if the ox starts in a wall, or with its hind end on the festival" {
   expect Puzzle.of(drawn_town("#######O###### #.....===....*"), start) is none
+  expect Puzzle.of(drawn_town("#######O###### *.....===....*"), start) is none
 }

@@ -43,7 +43,7 @@ fn read_screen(lines: [Text]) -> Model {
 
 fn Model.shows(self, point: Point, cell: Str) -> Bool { @squares[point] == cell }
 
-// Returns false if there's no room.
+// Returns false if there's no room, or if the ox would back into the festival.
 fn Model.play(edit self, key: u8) -> Bool {
   ahead = minus(@head, @hind)
   left = (ahead.1, -ahead.0)
@@ -59,6 +59,8 @@ fn Model.play(edit self, key: u8) -> Bool {
   if [head, hind, corner].any(point => @shows(point, "###") or @shows(point, "OVN")) {
     return false
   }
+
+  if key == 'b' and @shows(hind, "***") { return false }
 
   (@head, @hind) = (head, hind)
   @weather()

@@ -12,6 +12,9 @@ pub type Walk { pub readonly puzzle: Puzzle, pub readonly route: List<Move>, tra
     followed(@puzzle.town, Ox { pose: @puzzle.start }, @route[..i]) == @trail[i]
   }
 
+  // The ox only ever enters the festival head first.
+  claim every ox in @trail { not ox.pose.has_hind_on_festival(@puzzle.town) }
+
 pub type Status = walking | ruined | won
 pub type Refusal = blocked(Square) | finished
 
@@ -46,6 +49,7 @@ pub fn Walk.make(edit self, move: Move) {
     == ((old self).status() is not :walking or (old self).ox().after(@puzzle.town, move) is none)
   claim if fails { self == old self } else { @route == old @route + [move] }
   claim @puzzle == old @puzzle
+  claim if succeeds and @ox().has_won(@puzzle.town) { move is :forward | :left | :right }
 
   if @refusal(move) is some(refusal) { fail refusal }
   next = @ox().after(@puzzle.town, move) else panic("a move that isn't refused can be made")
