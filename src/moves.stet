@@ -18,11 +18,17 @@ pub fn Pose.has_hind_on_festival(self, town: Town) -> Bool { town.tile(@hind()) 
 pub fn Pose.obstacle(self, town: Town, move: Move) -> Square? {
   match move {
     :forward => unless_clear(town, @head().toward(@facing))
-    :back => unless_clear(town, @hind().toward(@facing.opposite()))
+    :back => @obstacle_behind(town)
     :left => @obstacle_to_swing(town, @facing.left())
     :right => @obstacle_to_swing(town, @facing.right())
     :wait => none
   }
+}
+
+// The ox has to come in head first, so the festival is in the way of its hind end.
+fn Pose.obstacle_behind(self, town: Town) -> Square? {
+  behind = @hind().toward(@facing.opposite())
+  if town.tile(behind) is :festival { behind } else { unless_clear(town, behind) }
 }
 
 // The hind end stays put, while the head swings through the corner and comes to rest beside it.

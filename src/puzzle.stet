@@ -25,7 +25,7 @@ pub type Puzzle {
 
 // Returns none unless a safe route exists, and every shortest route ruins the ox.
 pub fn Puzzle.of(town: Town, start: Pose) -> Puzzle? {
-  if not start.fits(town) { return none }
+  if not start.fits(town) or start.has_hind_on_festival(town) { return none }
   shortest = try routes.shortest(town, start)
   best = try solver.best_route(town, Ox { pose: start })
   if best.size <= shortest.size { return none }

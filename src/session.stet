@@ -66,7 +66,12 @@ fn Session.make_moves(edit self, route: [Move]) -> List<Text> {
 }
 
 fn Session.explain_obstacle(self, move: Move, square: Square) -> Text {
-  thing = if @walk.puzzle.town.tile(square) is :oven { "an oven" } else { "a house" }
+  tile = @walk.puzzle.town.tile(square)
+  if tile is :festival {
+    return "The ox can't step back: it has to enter the festival head first."
+  }
+
+  thing = if tile is :oven { "an oven" } else { "a house" }
   if move is :left | :right {
     "There's no room to turn {move.name}: the head would swing into {thing}."
   } else {
@@ -148,6 +153,7 @@ fn Session.standing(self) -> List<Text> {
 
 const help: List<Text> = [
   "Bring the ox's head onto the festival without letting any panel reach {soaked}.",
+  "It has to enter head first, so it can't step back onto the festival.",
   "",
   "  f, b   step forward or back",
   "  l, r   turn to the ox's left or right",

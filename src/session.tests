@@ -63,6 +63,10 @@ test "a step back onto the festival drops the rest of its line" {
   ]
 }
 
+test "the help says to enter head first" {
+  expect answer(["help"]).contains("enter head first, so it can't step back onto the festival.")
+}
+
 test "a ruin names the panels, and ends the walk" {
   expect answer(["fffffffffff"]).contains("through the left shoulder and the left haunch.\n")
   expect answer(["fffffffffff", "b"]).starts_with("This walk is over.\n")
