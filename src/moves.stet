@@ -1,5 +1,5 @@
 // Where the ox stands, and how it steps and turns. The rain plays no part here.
-import ./town { Direction, Square, Town }
+import ./town { Direction, Square, Tile, Town }
 
 pub type Move = forward | back | left | right | wait
 
@@ -49,6 +49,15 @@ pub fn Pose.after(self, town: Town, move: Move) -> Pose? {
     not next.has_hind_on_festival(town)
   }
 
+  // A step needs only the square that it enters, and the festival is open to the head alone.
+  claim if @fits(town) and move is :forward {
+    (result is not none) == (tile_along(town, self, 2) is :street | :eaves | :festival)
+  }
+
+  claim if @fits(town) and move is :back {
+    (result is not none) == (tile_along(town, self, -1) is :street | :eaves)
+  }
+
   // A turn is allowed exactly when the whole two-by-two block that it sweeps is clear.
   claim if @fits(town) and move is :left {
     (result is not none) == is_block_clear(town, self, @facing.dy, -@facing.dx)
@@ -71,6 +80,11 @@ pub fn Pose.after(self, town: Town, move: Move) -> Pose? {
 fn Pose.shifted(self, direction: Direction) -> Pose? {
   Square { x, y } = @hind().toward(direction)
   Pose { x: try Size.of(x), y: try Size.of(y), facing: @facing }
+}
+
+// The tile that's this many squares ahead of the hind end.
+spec fn tile_along(town: Town, pose: Pose, along: Int) -> Tile {
+  town.tile(Square { x: pose.x + along * pose.facing.dx, y: pose.y + along * pose.facing.dy })
 }
 
 // The block is the ox's own two squares, and the two that lie (dx, dy) away from them.
