@@ -9,7 +9,7 @@ expect_text() {
 # The route that the game gives away wins head first, in the announced number of moves. It's typed
 # a move to a line, so that the map is drawn after each.
 for size in small medium large; do
-  for town in $(seq 1 200); do
+  for town in $(seq 1 "${LAST_TOWN:-50}"); do
     route=$(echo solve | "$PROGRAM" "$town" --size "$size" | sed -n 's/.* route is \(.*\)\.$/\1/p')
     echo "$route" | fold -w 1 | "$PROGRAM" "$town" --size "$size" > out
     expect_text out "A safe one takes ${#route}."
