@@ -1,11 +1,7 @@
 # Notes
 
 ## Open questions about the spec
-- **Which is "the shortest route" when several tie?** All of them have to ruin the ox. A route's
-  length is its number of moves, and a turn counts as one, as a step does.
-- **Do houses keep off the rain?** No. The spec names only eaves as shelter.
-- **May the ox stand still?** The spec names steps and turns. Waiting is allowed too, so that an oven
-  can be used without shuffling to and fro. It counts as a move, and the rain keeps falling.
+None.
 
 ## Rules that must always hold
 1. A panel's dampness is a whole number that comes only from the rain and the drying that it has had.
@@ -13,13 +9,18 @@
    the panel that's turned toward it.
 3. My ox never goes through a house or an oven. It can turn exactly when every square that it would
    sweep is clear.
-4. Every town that I'm given can be won.
+4. Every town that I'm given can be won in the announced number of moves.
 5. I can never win by just taking a shortest route.
 6. An ox that has been soaked through never wins, and a move that's refused or taken back leaves no
    mark on it.
 7. If I follow the hints, I win.
+8. The ox only ever enters the festival head first.
 
 ## Other rules that a player would notice
+- When several routes tie for the shortest, all of them ruin the ox. A route's length is its number
+  of moves, and a turn counts as one, as a step does.
+- Waiting is a move too, and the rain keeps falling.
+- Houses give no shelter.
 - The rain acts where a move ends, including the move that reaches the festival, which has no roof.
   The ox starts dry.
 - A panel that faces both the rain and an oven loses 1 in all, and can't be soaked on that move.
