@@ -180,11 +180,6 @@ spec fn is_searched(town: Town, start: Ox, visits: [Visit], at: Int) -> Bool {
       or every visit in visits { visit.route.size <= visits[at].route.size + 1 })
 }
 
-proof fn stays_covered(earlier: [Visit], later: [Visit], ox: Ox, moves: Int) {
-  require extends(later, earlier)
-  claim if is_covered(earlier, ox, moves) { is_covered(later, ox, moves) }
-}
-
 proof fn stays_tried(town: Town, earlier: [Visit], later: [Visit], from: Visit, move: Move) {
   require extends(later, earlier)
   claim if is_tried(town, earlier, from, move) { is_tried(town, later, from, move) }
@@ -195,8 +190,6 @@ proof fn advances(town: Town, start: Ox, earlier: [Visit], later: [Visit], at: I
   require every i in earlier.size..later.size { is_step(town, earlier[at], later[i]) }
   require is_expanded(town, later, earlier[at]), not earlier[at].ox.pose.has_arrived(town)
   claim is_searched(town, start, later, at + 1)
-
-  stays_covered(earlier, later, start, 0)
 }
 
 proof fn stays_ruined(town: Town, start: Ox, route: [Move]) {
