@@ -42,7 +42,9 @@ fn unless_clear(town: Town, square: Square) -> Square? {
 
 // Returns none if something is in the way.
 pub fn Pose.after(self, town: Town, move: Move) -> Pose? {
+  claim if result is some(next) { lands(self, move, next) }
   claim if @fits(town) and result is some(next) { next.fits(town) }
+  claim if move is :wait { result is not none }
 
   // Whatever the move, the hind end doesn't get to the festival before the head does.
   claim if not @has_hind_on_festival(town) and not @has_arrived(town) and result is some(next) {
@@ -80,6 +82,33 @@ pub fn Pose.after(self, town: Town, move: Move) -> Pose? {
 fn Pose.shifted(self, direction: Direction) -> Pose? {
   Square { x, y } = @hind().toward(direction)
   Pose { x: try Size.of(x), y: try Size.of(y), facing: @facing }
+}
+
+// A move that has been made can be walked back, unless that would be backing into the festival.
+pub proof fn moves_can_be_reversed(town: Town, pose: Pose) {
+  require pose.fits(town), not pose.has_hind_on_festival(town)
+
+  claim if pose.after(town, :forward) is some(next) { next.after(town, :back) == pose }
+  claim if pose.after(town, :back) is some(next) { next.after(town, :forward) == pose }
+  claim if pose.after(town, :left) is some(next) { next.after(town, :right) == pose }
+  claim if pose.after(town, :right) is some(next) { next.after(town, :left) == pose }
+}
+
+// Where a move puts the hind end, and which way the ox then faces, from coordinates alone.
+spec fn lands(from: Pose, move: Move, to: Pose) -> Bool {
+  (dx, dy) = (from.facing.dx, from.facing.dy)
+  (along, facing_x, facing_y) = match move {
+    :forward => (1, dx, dy)
+    :back => (-1, dx, dy)
+    :left => (0, dy, -dx)
+    :right => (0, -dy, dx)
+    :wait => (0, dx, dy)
+  }
+
+  to.x == from.x + along * dx
+    and to.y == from.y + along * dy
+    and to.facing.dx == facing_x
+    and to.facing.dy == facing_y
 }
 
 // The tile that's this many squares ahead of the hind end.
