@@ -9,10 +9,23 @@ pub data Pose { x: Size, y: Size, facing: Direction }
 pub fn Pose.hind(self) -> Square { Square { x: @x, y: @y } }
 pub fn Pose.head(self) -> Square { @hind().toward(@facing) }
 
-pub fn Pose.fits(self, town: Town) -> Bool { town.is_clear(@hind()) and town.is_clear(@head()) }
+pub fn Pose.fits(self, town: Town) -> Bool {
+  claim result == every along in 0..2 { tile_along(town, self, along) is not :house | :oven }
 
-pub fn Pose.has_arrived(self, town: Town) -> Bool { town.tile(@head()) is :festival }
-pub fn Pose.has_hind_on_festival(self, town: Town) -> Bool { town.tile(@hind()) is :festival }
+  town.is_clear(@hind()) and town.is_clear(@head())
+}
+
+pub fn Pose.has_arrived(self, town: Town) -> Bool {
+  claim result == (tile_along(town, self, 1) is :festival)
+
+  town.tile(@head()) is :festival
+}
+
+pub fn Pose.has_hind_on_festival(self, town: Town) -> Bool {
+  claim result == (tile_along(town, self, 0) is :festival)
+
+  town.tile(@hind()) is :festival
+}
 
 // Returns the first square that's in the way of a move.
 pub fn Pose.obstacle(self, town: Town, move: Move) -> Square? {
@@ -120,10 +133,10 @@ spec fn tile_along(town: Town, pose: Pose, along: Int) -> Tile {
 spec fn is_block_clear(town: Town, pose: Pose, dx: Int, dy: Int) -> Bool {
   every along in 0..2 {
     every across in 0..2 {
-      town.is_clear(Square {
+      town.tile(Square {
         x: pose.x + along * pose.facing.dx + across * dx,
         y: pose.y + along * pose.facing.dy + across * dy,
-      })
+      }) is :street | :eaves | :festival
     }
   }
 }

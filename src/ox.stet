@@ -57,10 +57,16 @@ pub data Ox { pose: Pose, panels: [Dampness; 6] = [0; 6] }
 pub fn Ox.dampness(self, panel: Panel) -> Dampness { @panels[Int(panel)] }
 
 pub fn Ox.is_ruined(self) -> Bool {
+  claim result == any panel: Panel { @dampness(panel) >= 6 }
+
   any i in 0..6 { @panels[i] == soaked }
 }
 
-pub fn Ox.has_won(self, town: Town) -> Bool { @pose.has_arrived(town) and not @is_ruined() }
+pub fn Ox.has_won(self, town: Town) -> Bool {
+  claim result == (@pose.has_arrived(town) and every panel: Panel { @dampness(panel) < 6 })
+
+  @pose.has_arrived(town) and not @is_ruined()
+}
 
 // Makes the move, and then lets the weather act where it ends. Returns none if something is in the
 // way, or if the ox is already ruined.

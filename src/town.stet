@@ -38,6 +38,12 @@ pub data Town {
 
 // Everything beyond the edge of the map is houses.
 pub fn Town.tile(self, square: Square) -> Tile {
+  claim if 0 <= square.y < @rows.size and 0 <= square.x < @rows[square.y].size {
+    result == @rows[square.y][square.x]
+  } else {
+    result is :house
+  }
+
   row = @rows.get(square.y) else return :house
   row.get(square.x) else :house
 }

@@ -1,6 +1,6 @@
 // One attempt at a puzzle: the moves so far, and the ox as it was after each.
 import ./moves { Move }
-import ./ox { Ox }
+import ./ox { Ox, Panel }
 import ./puzzle { Puzzle }
 import ./solver { followed, wins }
 import ./town { Square }
@@ -12,6 +12,9 @@ pub type Walk { pub readonly puzzle: Puzzle, pub readonly route: List<Move>, tra
     followed(@puzzle.town, Ox { pose: @puzzle.start }, @route[..i]) == @trail[i]
   }
 
+  // It never stands in a house or an oven.
+  claim every ox in @trail { ox.pose.fits(@puzzle.town) }
+
   // The ox only ever enters the festival head first.
   claim every ox in @trail { not ox.pose.has_hind_on_festival(@puzzle.town) }
 
@@ -19,6 +22,9 @@ pub type Status = walking | ruined | won
 pub type Refusal = blocked(Square) | finished
 
 pub fn Walk.new(take puzzle: Puzzle) -> Walk {
+  claim result.puzzle == puzzle and result.route.is_empty()
+  claim every panel: Panel { result.ox().dampness(panel) == 0 }
+
   Walk { route: [], trail: [Ox { pose: puzzle.start }], puzzle }
 }
 
@@ -31,10 +37,11 @@ pub fn Walk.ox(self) -> Ox {
 pub fn Walk.status(self) -> Status {
   claim (result is :won) == wins(@puzzle.town, Ox { pose: @puzzle.start }, @route)
   claim if result is :won {
-    every panel: ox.Panel { @ox().dampness(panel) < ox.soaked }
+    every panel: Panel { @ox().dampness(panel) < ox.soaked }
   }
 
   claim if result is :won { @route.size > @puzzle.shortest.size }
+  claim (result is :ruined) == @ox().is_ruined()
 
   if @ox().is_ruined() { :ruined } else if @ox().has_won(@puzzle.town) { :won } else { :walking }
 }
