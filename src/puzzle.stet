@@ -20,8 +20,11 @@ pub type Puzzle {
     if solver.wins(@town, Ox { pose: @start }, route) { route.size >= @best.size }
   }
 
-  // The festival can be reached in fewer moves than that.
+  // The festival can be reached in fewer moves than that, and no way is shorter than `shortest`.
   claim routes.arrives(@town, @start, @shortest) and @shortest.size < @best.size
+  claim every route: List<Move> {
+    if routes.arrives(@town, @start, route) { route.size >= @shortest.size }
+  }
 
 // Returns none unless a safe route exists, and every shortest route ruins the ox.
 pub fn Puzzle.of(town: Town, start: Pose) -> Puzzle? {

@@ -13,25 +13,140 @@ pub spec fn arrives(town: Town, start: Pose, route: [Move]) -> Bool {
   walked(town, start, route) is some(pose) and pose.has_arrived(town)
 }
 
+// A pose that the search has reached, and the route that first reached it.
+data Visit { pose: Pose, route: List<Move> }
+
 // Returns a route with the fewest moves, paying no attention to the rain.
 pub fn shortest(town: Town, start: Pose) -> List<Move>? {
   claim if result is some(route) { arrives(town, start, route) }
 
-  var queue: List<(Pose, List<Move>)> = [(start, [])], seen = Set.of([start]), at = 0
-  while at < queue.size {
-    invariant every entry in queue { walked(town, start, entry.1) == entry.0 }
+  // It finds a way whenever there is one, and no way is shorter.
+  claim every other: List<Move> {
+    if arrives(town, start, other) { result is some(route) and route.size <= other.size }
+  }
 
-    (pose, route) = copy queue[at]
-    if pose.has_arrived(town) { return route }
-    for move in Move.all {
-      next = pose.after(town, move) else continue
-      if seen.has(next) { continue }
-      seen.add(next)
-      queue.push((next, route + [move]))
+  var visits: List<Visit> = [Visit { pose: start, route: [] }], seen = Set.of([start]), at = 0
+  while at < visits.size {
+    invariant is_searched(town, start, visits, at) and is_index(seen, visits)
+
+    visit = copy visits[at]
+    if visit.pose.has_arrived(town) {
+      prove every other: List<Move> {
+        if arrives(town, start, other) { visit.route.size <= other.size }
+      } by {
+        misses_nothing(town, start, visits, at, other)
+      }
+
+      return visit.route
     }
 
+    spec before = visits
+    expand(edit visits, edit seen, town, visit)
+    proof advances(town, start, before, visits, at)
     at += 1
   }
 
+  prove every other: List<Move> { not arrives(town, start, other) } by {
+    misses_nothing(town, start, visits, at, other)
+  }
+
   none
+}
+
+// Adds the new poses that are one move on from a visit.
+fn expand(edit visits: List<Visit>, edit seen: Set<Pose>, town: Town, from: Visit) {
+  proved require is_index(seen, visits)
+  proved require every visit in visits { visit.route.size <= from.route.size + 1 }
+
+  claim is_index(seen, visits) and extends(visits, old visits)
+  claim every i in (old visits).size..visits.size { is_step(town, from, visits[i]) }
+  claim is_expanded(town, visits, from)
+
+  spec before = visits
+  for done, move in Move.all {
+    invariant is_index(seen, visits) and extends(visits, before)
+    invariant every i in before.size..visits.size { is_step(town, from, visits[i]) }
+    invariant every k in 0..done { is_tried(town, visits, from, Move.all[k]) }
+
+    next = from.pose.after(town, move) else continue
+    if seen.has(next) { continue }
+    spec earlier = visits
+    seen.add(next)
+    visits.push(Visit { pose: next, route: from.route + [move] })
+    prove visits[earlier.size].pose == next
+    prove every k in 0..done { is_tried(town, visits, from, Move.all[k]) } by {
+      stays_tried(town, earlier, visits, from, Move.all[k])
+    }
+  }
+}
+
+spec fn is_index(seen: Set<Pose>, visits: [Visit]) -> Bool {
+  every visit in visits { seen.has(visit.pose) } and every pose in seen {
+    any visit in visits { visit.pose == pose }
+  }
+}
+
+spec fn extends(later: [Visit], earlier: [Visit]) -> Bool {
+  later.size >= earlier.size and every i in 0..earlier.size { later[i] == earlier[i] }
+}
+
+spec fn is_step(town: Town, from: Visit, to: Visit) -> Bool {
+  to.route.size == from.route.size + 1
+    and to.route[..from.route.size] == from.route
+    and from.pose.after(town, to.route[from.route.size]) == to.pose
+}
+
+// Some visit reached this pose in at most this many moves.
+spec fn is_covered(visits: [Visit], pose: Pose, moves: Int) -> Bool {
+  any i in 0..visits.size { visits[i].pose == pose and visits[i].route.size <= moves }
+}
+
+spec fn is_tried(town: Town, visits: [Visit], from: Visit, move: Move) -> Bool {
+  next = from.pose.after(town, move) else return true
+  is_covered(visits, next, from.route.size + 1)
+}
+
+spec fn is_expanded(town: Town, visits: [Visit], from: Visit) -> Bool {
+  every move: Move { is_tried(town, visits, from, move) }
+}
+
+// What holds of the search once it has dealt with the visits before `at`.
+spec fn is_searched(town: Town, start: Pose, visits: [Visit], at: Int) -> Bool {
+  0 <= at <= visits.size
+    and is_covered(visits, start, 0)
+    and every visit in visits { walked(town, start, visit.route) == visit.pose }
+    and every i in 0..at {
+      not visits[i].pose.has_arrived(town) and is_expanded(town, visits, visits[i])
+    }
+    and every i in 0..visits.size {
+      every j in i..visits.size { visits[i].route.size <= visits[j].route.size }
+    }
+    and (at == visits.size
+      or every visit in visits { visit.route.size <= visits[at].route.size + 1 })
+}
+
+proof fn stays_tried(town: Town, earlier: [Visit], later: [Visit], from: Visit, move: Move) {
+  require extends(later, earlier)
+  claim if is_tried(town, earlier, from, move) { is_tried(town, later, from, move) }
+}
+
+proof fn advances(town: Town, start: Pose, earlier: [Visit], later: [Visit], at: Int) {
+  require is_searched(town, start, earlier, at), at < earlier.size, extends(later, earlier)
+  require every i in earlier.size..later.size { is_step(town, earlier[at], later[i]) }
+  require is_expanded(town, later, earlier[at]), not earlier[at].pose.has_arrived(town)
+  claim is_searched(town, start, later, at + 1)
+}
+
+// A route is matched by a visit, unless it's longer than the search has looked so far.
+proof fn misses_nothing(town: Town, start: Pose, visits: [Visit], at: Int, route: [Move]) {
+  require is_searched(town, start, visits, at)
+  claim if walked(town, start, route) is some(pose) {
+    is_covered(visits, pose, route.size)
+      or (at < visits.size and visits[at].route.size < route.size)
+  }
+
+  if route.last() is some(move) {
+    misses_nothing(town, start, visits, at, route[..route.size - 1])
+    prove every i in 0..at { is_tried(town, visits, visits[i], move) }
+  }
 }
