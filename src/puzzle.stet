@@ -28,11 +28,26 @@ pub type Puzzle {
 
 // Returns none unless a safe route exists, and every shortest route ruins the ox.
 pub fn Puzzle.of(town: Town, start: Pose) -> Puzzle? {
+  claim if result is some(puzzle) { puzzle.town == town and puzzle.start == start }
+
+  // No good town is turned down.
+  claim (result is not none)
+    == (start.fits(town) and not start.has_hind_on_festival(town) and needs_a_detour(town, start))
+
   if not start.fits(town) or start.has_hind_on_festival(town) { return none }
   shortest = try routes.shortest(town, start)
   best = try solver.best_route(town, Ox { pose: start })
   if best.size <= shortest.size { return none }
   Puzzle { town, start, shortest, best }
+}
+
+// There's a route that wins, and there's a way to the festival that's shorter than any that does.
+spec fn needs_a_detour(town: Town, start: Pose) -> Bool {
+  any route: List<Move> { solver.wins(town, Ox { pose: start }, route) } and any way: List<Move> {
+    routes.arrives(town, start, way) and every route: List<Move> {
+      if solver.wins(town, Ox { pose: start }, route) { route.size > way.size }
+    }
+  }
 }
 
 // Whichever of several equally short routes a player picks, it doesn't win.
@@ -42,6 +57,35 @@ pub proof fn no_shortest_route_wins(puzzle: Puzzle, route: List<Move>) {
   }
 
   claim not solver.wins(puzzle.town, Ox { pose: puzzle.start }, route)
+}
+
+// "The shortest way takes N moves, and ruins the ox" is true of every way that takes N moves.
+pub proof fn every_shortest_route_ruins(puzzle: Puzzle, route: List<Move>) {
+  require routes.arrives(puzzle.town, puzzle.start, route), route.size == puzzle.shortest.size
+  claim is_ruined_on(puzzle.town, Ox { pose: puzzle.start }, route)
+
+  only_ruin_stops_it(puzzle.town, Ox { pose: puzzle.start }, route)
+}
+
+spec fn is_ruined_on(town: Town, start: Ox, route: [Move]) -> Bool {
+  any made in 0..=route.size {
+    solver.followed(town, start, route[..made]) is some(ox) and ox.is_ruined()
+  }
+}
+
+// The ox goes wherever it would go in fine weather, unless it's ruined on the way.
+proof fn only_ruin_stops_it(town: Town, start: Ox, route: [Move]) {
+  claim if routes.walked(town, start.pose, route) is some(pose) {
+    is_ruined_on(town, start, route)
+      or (solver.followed(town, start, route) is some(ox)
+        and ox.pose == pose
+        and not ox.is_ruined())
+  }
+
+  if route.size > 0 {
+    only_ruin_stops_it(town, start, route[..route.size - 1])
+    prove route[..route.size] == route
+  }
 }
 
 // The route that's given away, whose length is announced, never puts the hind end on the festival.
