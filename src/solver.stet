@@ -14,6 +14,48 @@ pub spec fn wins(town: Town, start: Ox, route: [Move]) -> Bool {
   followed(town, start, route) is some(ox) and ox.has_won(town)
 }
 
+// Unlike a list in the running program, this always has room for one more move.
+pub spec data Route { moves: List<Move> }
+
+pub spec fn can_win(town: Town, start: Ox) -> Bool {
+  any route: Route { wins(town, start, route.moves) }
+}
+
+// A route can be followed by making its first move, and then following the rest.
+pub proof fn first_then_rest(town: Town, start: Ox, route: [Move]) {
+  require route.size > 0
+  claim if start.after(town, route[0]) is some(next) {
+    followed(town, start, route) == followed(town, next, route[1..])
+  } else {
+    followed(town, start, route) is none
+  }
+
+  if route.size > 1 {
+    first_then_rest(town, start, route[..route.size - 1])
+    prove route[..route.size - 1][1..] == route[1..][..route.size - 2]
+  }
+}
+
+// No move gets a lost ox out of trouble.
+pub proof fn lost_stays_lost(town: Town, start: Ox, move: Move) {
+  claim if start.after(town, move) is some(next) and can_win(town, next) { can_win(town, start) }
+
+  if start.after(town, move) is some(next) {
+    prove every rest: Route {
+      if wins(town, next, rest.moves) { can_win(town, start) }
+    } by {
+      first_then_rest(town, start, [move] + rest.moves)
+      prove ([move] + rest.moves)[1..] == rest.moves
+      shows_it_can_win(town, start, Route { moves: [move] + rest.moves })
+    }
+  }
+}
+
+pub proof fn shows_it_can_win(town: Town, start: Ox, route: Route) {
+  require wins(town, start, route.moves)
+  claim can_win(town, start)
+}
+
 data Visit { ox: Ox, route: List<Move> }
 
 // A breadth-first search. It passes over an ox if another reached the same pose as soon, and was at
@@ -100,7 +142,13 @@ pub fn best_route(town: Town, start: Ox) -> List<Move>? {
     if wins(town, start, other) { result is some(route) and route.size <= other.size }
   }
 
+  claim (result is not none) == can_win(town, start)
+
   if start.is_ruined() {
+    prove every other: Route { not wins(town, start, other.moves) } by {
+      stays_ruined(town, start, other.moves)
+    }
+
     prove every other: List<Move> { not wins(town, start, other) } by {
       stays_ruined(town, start, other)
     }
@@ -120,6 +168,7 @@ pub fn best_route(town: Town, start: Ox) -> List<Move>? {
         misses_nothing(town, start, search.visits, at, other)
       }
 
+      proof shows_it_can_win(town, start, Route { moves: visit.route })
       return visit.route
     }
 
@@ -131,6 +180,10 @@ pub fn best_route(town: Town, start: Ox) -> List<Move>? {
 
   prove every other: List<Move> { not wins(town, start, other) } by {
     misses_nothing(town, start, search.visits, at, other)
+  }
+
+  prove every other: Route { not wins(town, start, other.moves) } by {
+    misses_nothing(town, start, search.visits, at, other.moves)
   }
 
   none

@@ -2,7 +2,7 @@
 import ./moves { Move }
 import ./ox { Ox, Panel }
 import ./puzzle { Puzzle }
-import ./solver { followed, wins }
+import ./solver { can_win, followed, wins }
 import ./town { Square }
 
 pub type Walk { pub readonly puzzle: Puzzle, pub readonly route: List<Move>, trail: List<Ox> }
@@ -83,9 +83,51 @@ pub fn Walk.hint(self) -> Hint {
     if wins(@puzzle.town, @ox(), other) { result is :go_on(route) and route.size <= other.size }
   }
 
+  // The moves can be taken back, the walk can then be won, and taking back fewer wouldn't do.
+  claim if result is :take_back(count) {
+    1 <= count <= @route.size
+      and @could_win_after(@route.size - count)
+      and every fewer in 0..count { not @could_win_after(@route.size - fewer) }
+  }
+
   if solver.best_route(@puzzle.town, @ox()) is some(route) { return :go_on(route) }
 
   // The start can be won, and once a walk is lost it stays lost, so bisect for the fatal move.
-  first_lost = @trail.partition_point(ox => solver.best_route(@puzzle.town, ox) is not none)
-  :take_back(@trail.size - first_lost)
+  proof solver.shows_it_can_win(@puzzle.town, @trail[0], solver.Route { moves: @puzzle.best })
+  var alive = 0, lost = @route.size
+  while lost - alive > 1 {
+    invariant 0 <= alive < lost <= @route.size
+    invariant can_win(@puzzle.town, @trail[alive]) and not can_win(@puzzle.town, @trail[lost])
+
+    middle = alive + (lost - alive) / 2
+    if solver.best_route(@puzzle.town, @trail[middle]) is none {
+      lost = middle
+    } else {
+      alive = middle
+    }
+  }
+
+  prove every fewer in 0..@route.size - alive { not @could_win_after(@route.size - fewer) } by {
+    stays_lost(self, lost, @route.size - fewer)
+  }
+
+  :take_back(@route.size - alive)
+}
+
+// Was there still a way to win when only this many of the moves had been made?
+pub spec fn Walk.could_win_after(self, made: Int) -> Bool {
+  0 <= made <= @route.size
+    and followed(@puzzle.town, Ox { pose: @puzzle.start }, @route[..made]) is some(ox)
+    and can_win(@puzzle.town, ox)
+}
+
+proof fn stays_lost(walk: Walk, lost: Int, later: Int) {
+  require 0 <= lost <= later < walk.trail.size, not can_win(walk.puzzle.town, walk.trail[lost])
+  claim not can_win(walk.puzzle.town, walk.trail[later])
+
+  if later > lost {
+    stays_lost(walk, lost, later - 1)
+    prove walk.route[..later][..later - 1] == walk.route[..later - 1]
+    solver.lost_stays_lost(walk.puzzle.town, walk.trail[later - 1], walk.route[later - 1])
+  }
 }
