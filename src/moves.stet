@@ -3,6 +3,9 @@ import ./town { Direction, Square, Tile, Town }
 
 pub type Move = forward | back | left | right | wait
 
+// A route of any length, for claims. Unlike a list in the running program, it can always grow.
+pub spec data Route { moves: List<Move> }
+
 // The ox's hind end is on the square (x, y), and its head is on the next one that it's facing.
 pub data Pose { x: Size, y: Size, facing: Direction }
 

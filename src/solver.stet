@@ -1,5 +1,5 @@
 // Finds the quickest route that brings the ox to the festival in one piece.
-import ./moves { Move, Pose }
+import ./moves { Move, Pose, Route }
 import ./ox { Ox }
 import ./town { Town }
 
@@ -13,9 +13,6 @@ pub spec fn followed(town: Town, start: Ox, route: [Move]) -> Ox? {
 pub spec fn wins(town: Town, start: Ox, route: [Move]) -> Bool {
   followed(town, start, route) is some(ox) and ox.has_won(town)
 }
-
-// Unlike a list in the running program, this always has room for one more move.
-pub spec data Route { moves: List<Move> }
 
 pub spec fn can_win(town: Town, start: Ox) -> Bool {
   any route: Route { wins(town, start, route.moves) }
@@ -136,21 +133,16 @@ fn Search.expand(edit self, town: Town, from: Visit) {
 
 pub fn best_route(town: Town, start: Ox) -> List<Move>? {
   claim if result is some(route) { wins(town, start, route) }
+  claim (result is not none) == can_win(town, start)
 
   // It finds a route whenever there is one, and no route that wins is shorter.
-  claim every other: List<Move> {
-    if wins(town, start, other) { result is some(route) and route.size <= other.size }
+  claim every other: Route {
+    if wins(town, start, other.moves) { result is some(route) and route.size <= other.moves.size }
   }
-
-  claim (result is not none) == can_win(town, start)
 
   if start.is_ruined() {
     prove every other: Route { not wins(town, start, other.moves) } by {
       stays_ruined(town, start, other.moves)
-    }
-
-    prove every other: List<Move> { not wins(town, start, other) } by {
-      stays_ruined(town, start, other)
     }
 
     return none
@@ -162,10 +154,10 @@ pub fn best_route(town: Town, start: Ox) -> List<Move>? {
 
     visit = copy search.visits[at]
     if visit.ox.pose.has_arrived(town) {
-      prove every other: List<Move> {
-        if wins(town, start, other) { visit.route.size <= other.size }
+      prove every other: Route {
+        if wins(town, start, other.moves) { visit.route.size <= other.moves.size }
       } by {
-        misses_nothing(town, start, search.visits, at, other)
+        misses_nothing(town, start, search.visits, at, other.moves)
       }
 
       proof shows_it_can_win(town, start, Route { moves: visit.route })
@@ -176,10 +168,6 @@ pub fn best_route(town: Town, start: Ox) -> List<Move>? {
     search.expand(town, visit)
     proof advances(town, start, before, search.visits, at)
     at += 1
-  }
-
-  prove every other: List<Move> { not wins(town, start, other) } by {
-    misses_nothing(town, start, search.visits, at, other)
   }
 
   prove every other: Route { not wins(town, start, other.moves) } by {

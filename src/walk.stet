@@ -1,9 +1,11 @@
 // One attempt at a puzzle: the moves so far, and the ox as it was after each.
-import ./moves { Move }
+import ./moves { Move, Route }
 import ./ox { Ox, Panel }
 import ./puzzle { Puzzle }
 import ./solver { can_win, followed, wins }
-import ./town { Square }
+import ./town { Square, Town }
+
+part proofs/walk
 
 pub type Walk { pub readonly puzzle: Puzzle, pub readonly route: List<Move>, trail: List<Ox> }
   // The ox is just what the moves that still stand have made it.
@@ -79,8 +81,10 @@ pub type Hint =
 
 pub fn Walk.hint(self) -> Hint {
   claim if result is :go_on(route) { wins(@puzzle.town, @ox(), route) }
-  claim every other: List<Move> {
-    if wins(@puzzle.town, @ox(), other) { result is :go_on(route) and route.size <= other.size }
+  claim every other: Route {
+    if wins(@puzzle.town, @ox(), other.moves) {
+      result is :go_on(route) and route.size <= other.moves.size
+    }
   }
 
   // The moves can be taken back, the walk can then be won, and taking back fewer wouldn't do.
@@ -93,7 +97,7 @@ pub fn Walk.hint(self) -> Hint {
   if solver.best_route(@puzzle.town, @ox()) is some(route) { return :go_on(route) }
 
   // The start can be won, and once a walk is lost it stays lost, so bisect for the fatal move.
-  proof solver.shows_it_can_win(@puzzle.town, @trail[0], solver.Route { moves: @puzzle.best })
+  proof solver.shows_it_can_win(@puzzle.town, @trail[0], Route { moves: @puzzle.best })
   var alive = 0, lost = @route.size
   while lost - alive > 1 {
     invariant 0 <= alive < lost <= @route.size
@@ -119,15 +123,4 @@ pub spec fn Walk.could_win_after(self, made: Int) -> Bool {
   0 <= made <= @route.size
     and followed(@puzzle.town, Ox { pose: @puzzle.start }, @route[..made]) is some(ox)
     and can_win(@puzzle.town, ox)
-}
-
-proof fn stays_lost(walk: Walk, lost: Int, later: Int) {
-  require 0 <= lost <= later < walk.trail.size, not can_win(walk.puzzle.town, walk.trail[lost])
-  claim not can_win(walk.puzzle.town, walk.trail[later])
-
-  if later > lost {
-    stays_lost(walk, lost, later - 1)
-    prove walk.route[..later][..later - 1] == walk.route[..later - 1]
-    solver.lost_stays_lost(walk.puzzle.town, walk.trail[later - 1], walk.route[later - 1])
-  }
 }

@@ -35,6 +35,10 @@ test "a hint goes back only as far as it must" {
   expect after_steps(11).hint() == :take_back(2)
 }
 
+test "the player in the proof follows the hints from the start, from a dead end and from a ruin" {
+  expect following_hints_wins(after_steps(each(0, 9, 10, 11)))
+}
+
 test "after any blunders, following the hints wins" (number: u8, blunders: List<Move>) {
   var walk = Walk(generator.generate(number, :small))
   for move in blunders {

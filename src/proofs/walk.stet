@@ -1,0 +1,70 @@
+// Players who do as they're told. The game never runs them: they're here for their claims.
+part of walk
+
+// "If I follow the hints, I win", from any walk at all, asking again before every move.
+pub fn following_hints_wins(take walk: Walk) -> Bool {
+  claim succeeds and result
+
+  if walk.hint() is :take_back(count) {
+    if count > walk.route.size { return false }
+    walk.take_back(count)
+  }
+
+  :go_on(first_advice) = walk.hint() else return false
+
+  // Each hint says that the festival is one move nearer than the last did.
+  spec var plan = first_advice
+  for made in 0..first_advice.size {
+    invariant plan.size == first_advice.size - made
+      and is_quickest(walk.puzzle.town, walk.ox(), plan)
+
+    :go_on(route) = walk.hint() else return false
+    if route.size != first_advice.size - made { return false }
+    proof rest_is_quickest(walk.puzzle.town, walk.ox(), route)
+    walk.make(route[0])
+    spec plan = route[1..]
+  }
+
+  walk.status() is :won
+}
+
+proof fn stays_lost(walk: Walk, lost: Int, later: Int) {
+  require 0 <= lost <= later < walk.trail.size, not can_win(walk.puzzle.town, walk.trail[lost])
+  claim not can_win(walk.puzzle.town, walk.trail[later])
+
+  if later > lost {
+    stays_lost(walk, lost, later - 1)
+    prove walk.route[..later][..later - 1] == walk.route[..later - 1]
+    solver.lost_stays_lost(walk.puzzle.town, walk.trail[later - 1], walk.route[later - 1])
+  }
+}
+
+spec fn is_quickest(town: Town, start: Ox, route: [Move]) -> Bool {
+  wins(town, start, route) and every other: Route {
+    if wins(town, start, other.moves) { route.size <= other.moves.size }
+  }
+}
+
+// The first move of a quickest route is allowed, and the rest is a quickest route from there.
+proof fn rest_is_quickest(town: Town, start: Ox, route: [Move]) {
+  require is_quickest(town, start, route), route.size > 0
+  claim not start.has_won(town)
+  claim start.after(town, route[0]) is some(next) and is_quickest(town, next, route[1..])
+
+  solver.first_then_rest(town, start, route)
+  none_is_quicker(town, start, route, Route { moves: [] })
+  if start.after(town, route[0]) is some(next) {
+    prove every other: Route {
+      if wins(town, next, other.moves) { route.size - 1 <= other.moves.size }
+    } by {
+      solver.first_then_rest(town, start, [route[0]] + other.moves)
+      prove ([route[0]] + other.moves)[1..] == other.moves
+      none_is_quicker(town, start, route, Route { moves: [route[0]] + other.moves })
+    }
+  }
+}
+
+proof fn none_is_quicker(town: Town, start: Ox, route: [Move], other: Route) {
+  require is_quickest(town, start, route)
+  claim if wins(town, start, other.moves) { route.size <= other.moves.size }
+}
