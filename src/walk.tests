@@ -28,6 +28,10 @@ test "a walk that's won is over" {
   expect walk.make(:wait) fails :finished
 }
 
+test "the player in the proof wins by the best route" {
+  expect playing_the_best_route_wins(bakery_street())
+}
+
 test "a hint goes back only as far as it must" {
   // After 9 steps the ox can still back up to the oven, and after 10 it can't.
   expect after_steps(9).hint() is :go_on([:back, ..])

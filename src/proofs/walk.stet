@@ -28,6 +28,24 @@ pub fn following_hints_wins(take walk: Walk) -> Bool {
   walk.status() is :won
 }
 
+// The route behind `solve` wins when it's played. No move of it is refused, as one would be if the
+// walk had already ended.
+pub fn playing_the_best_route_wins(puzzle: Puzzle) -> Bool {
+  claim succeeds and result
+
+  var walk = Walk(puzzle)
+  for made, move in puzzle.best {
+    invariant walk.puzzle == puzzle and walk.route.size == made
+    invariant is_quickest(puzzle.town, walk.ox(), puzzle.best[made..])
+
+    proof rest_is_quickest(puzzle.town, walk.ox(), puzzle.best[made..])
+    walk.make(move)
+    prove puzzle.best[made..][1..] == puzzle.best[made + 1..]
+  }
+
+  walk.status() is :won and walk.route.size == puzzle.best.size
+}
+
 proof fn stays_lost(walk: Walk, lost: Int, later: Int) {
   require 0 <= lost <= later < walk.trail.size, not can_win(walk.puzzle.town, walk.trail[lost])
   claim not can_win(walk.puzzle.town, walk.trail[later])
