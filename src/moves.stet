@@ -32,6 +32,10 @@ pub fn Pose.has_hind_on_festival(self, town: Town) -> Bool {
 
 // Returns the first square that's in the way of a move.
 pub fn Pose.obstacle(self, town: Town, move: Move) -> Square? {
+  claim if result is some(square) {
+    town.tile(square) is :house | :oven or (move is :back and town.tile(square) is :festival)
+  }
+
   match move {
     :forward => unless_clear(town, @head().toward(@facing))
     :back => @obstacle_behind(town)
@@ -61,6 +65,9 @@ pub fn Pose.after(self, town: Town, move: Move) -> Pose? {
   claim if result is some(next) { lands(self, move, next) }
   claim if @fits(town) and result is some(next) { next.fits(town) }
   claim if move is :wait { result is not none }
+
+  // The list of possible moves, and the reason for a refusal, come from `obstacle`.
+  claim if @fits(town) { (result is none) == (@obstacle(town, move) is not none) }
 
   // Whatever the move, the hind end doesn't get to the festival before the head does.
   claim if not @has_hind_on_festival(town) and not @has_arrived(town) and result is some(next) {

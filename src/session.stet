@@ -27,6 +27,9 @@ pub fn Session.welcome(self) -> List<Text> {
 }
 
 pub fn Session.respond(edit self, command: Command) -> List<Text> {
+  claim obeys(command, old @walk, @walk)
+  claim if command is not :new_town(_) { @walk.puzzle == (old @walk).puzzle }
+
   match command {
     :walk(route) => @make_moves(route)
     :undo(count) => @take_back(count)
@@ -40,10 +43,40 @@ pub fn Session.respond(edit self, command: Command) -> List<Text> {
   }
 }
 
+// What each command does to the moves that stand.
+spec fn obeys(command: Command, before: Walk, after: Walk) -> Bool {
+  made = before.route.size
+  match command {
+    :walk(route) => goes_as_far_as_it_can(route, before, after)
+    :undo(count) => if count <= made {
+      after.route == before.route[..made - count]
+    } else {
+      after == before
+    }
+    :restart | :new_town(_) => after.route.is_empty()
+    :hint | :solve | :look | :help | :quit => after == before
+  }
+}
+
+// The moves are made in order, and the rest are dropped only from one that's refused.
+spec fn goes_as_far_as_it_can(route: [Move], before: Walk, after: Walk) -> Bool {
+  done = after.route.size - before.route.size
+  0 <= done <= route.size
+    and after.route == before.route + route[..done]
+    and (done == route.size
+      or after.status() is not :walking
+      or after.ox().after(after.puzzle.town, route[done]) is none)
+}
+
 // Stops at the first move that's refused.
 fn Session.make_moves(edit self, route: [Move]) -> List<Text> {
+  claim goes_as_far_as_it_can(route, old @walk, @walk) and @walk.puzzle == (old @walk).puzzle
+
   var log = List<Text>(), notes = List<Text>()
   for done, move in route {
+    invariant @walk.route == (old @walk).route + route[..done]
+      and @walk.puzzle == (old @walk).puzzle
+
     before = @walk.ox()
     @walk.make(move) catch refusal {
       notes.push(match refusal {
