@@ -17,19 +17,24 @@ data Model {
 fn plus(a: Point, b: Point) -> Point { (a.0 + b.0, a.1 + b.1) }
 fn minus(a: Point, b: Point) -> Point { (a.0 - b.0, a.1 - b.1) }
 
+const compass: List<(Text, Point)> = [
+  ("north", (0, -1)),
+  ("east", (1, 0)),
+  ("south", (0, 1)),
+  ("west", (-1, 0)),
+]
+
+fn compass_name(step: Point) -> Text {
+  (compass.first_where(entry => entry.1 == step) else panic("it isn't one square")).0
+}
+
 fn read_screen(lines: [Text]) -> Model {
   var model = Model {}
-  for (name, upwind) in [
-    ("north", (0, -1)),
-    ("east", (1, 0)),
-    ("south", (0, 1)),
-    ("west", (-1, 0)),
-  ] {
+  for (name, upwind) in compass {
     if lines.any(line => line.ends_with("in from the {name}.")) { model.upwind = upwind }
   }
 
-  for y, line in lines {
-    if not line.contains("###") or line.contains("houses") { continue }
+  for y, line in lines.filter(line => line.contains("###") and not line.contains("houses")) {
     for x in 0..(line.size - 2) / 3 {
       cell = line[2 + 3 * x..5 + 3 * x]
       if cell[1] == 'o' { model.hind = (x, y) }
@@ -88,6 +93,25 @@ fn Model.weather(edit self) {
 
 fn Model.is_at_festival(self) -> Bool { @shows(@head, "***") }
 
+// The moves that there's room for, and which way each goes.
+fn Model.choices(self) -> Text {
+  var choices = List<Text>()
+  for key in "fblr".bytes {
+    var next = copy self
+    if not next.play(key) { continue }
+    choices.push(
+      if next.hind == @hind {
+        "{Char(key)} (face {compass_name(minus(next.head, next.hind))})"
+      } else {
+        "{Char(key)} (step {compass_name(minus(next.hind, @hind))})"
+      }
+    )
+  }
+
+  choices.push("w (wait)")
+  choices.join(", ")
+}
+
 // Spreads out a move at a time, taking no notice of how wet the ox gets.
 fn fewest_moves(start: Model) -> Int {
   var model = copy start, places = Set.of([(start.head, start.hind)]), moves = 0
@@ -120,12 +144,14 @@ fn play_both(edit session: Session, edit model: Model, key: u8) {
   expect gauges.map(line => line.count("~")) == model.panels
 
   drawn = read_screen(lines)
-  expect drawn.head.0 == model.head.0
-    and minus(drawn.head, drawn.hind) == minus(model.head, model.hind)
+  expect drawn.head == model.head and drawn.hind == model.hind
 
   is_ruined = model.panels.has(6)
   expect lines.any(line => line.contains("folds up")) == is_ruined
   expect lines.any(line => line.contains("Drums!")) == (model.is_at_festival() and not is_ruined)
+  if not is_ruined and not model.is_at_festival() {
+    expect lines[lines.size - 1].ends_with(": {model.choices()}")
+  }
 }
 
 test "the screen agrees with the help, whatever is typed" (number: u8, picks: List<u8>) {
@@ -151,4 +177,44 @@ test "the route that's given away wins, and the heading's numbers are right" {
 
   for key in keys.bytes { play_both(edit session, edit model, key) }
   expect model.is_at_festival() and not model.panels.has(6)
+}
+
+// Makes the blunders, and then types what each hint says to.
+fn expect_hints_to_win(number: Int, scale: Scale, blunders: Str) {
+  var session = Session(number, scale)
+  var model = read_screen(session.welcome()), history = List<Model>()
+  for key in blunders.bytes {
+    if model.panels.has(6) or model.is_at_festival() { break }
+    var trial = copy model
+    if trial.play(key) { history.push(model) }
+    play_both(edit session, edit model, key)
+  }
+
+  if say(edit session, "hint")[0].cut_text("Type ").1 is some(advice) {
+    command = advice.trim_suffix(".")
+    count = command.trim_prefix("undo ").to_int() else panic("it doesn't say how many")
+    expect say(edit session, command)[0].starts_with("Took back {count} move")
+    model = copy history[history.size - count]
+  }
+
+  var promised: Int? = none
+  while not model.is_at_festival() {
+    words = say(edit session, "hint")[0].words().map(word => "{word}")
+    ["Try", key, ..] = words else panic("the hint doesn't name a move")
+    left = words[words.size - 3].to_int() else panic("it doesn't say how far")
+    expect left > 0 and left == (promised else left)
+    promised = left - 1
+    play_both(edit session, edit model, key[0])
+  }
+
+  expect (promised else 0) == 0 and not model.panels.has(6)
+  expect say(edit session, "hint") == ["The ox is already at the festival."]
+}
+
+test "typing what the hints say wins, after any blunders" (number: u8, picks: List<u8>) {
+  expect_hints_to_win(number, :small, picks.map(pick => "{Char("fblrw"[pick % 5])}").join(""))
+}
+
+test "typing what the hints say wins at every size, after standing in the rain" {
+  expect_hints_to_win(each(1..=3), each(Scale.all), "flfrbwwwwww")
 }

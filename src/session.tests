@@ -92,6 +92,17 @@ test "hints, and the whole answer" {
   expect answer(["ff", "solve"]) == "From the start, a quickest safe route is fffffffbffffff."
 }
 
+test "a hint to go a long way back can be typed just as it's shown" {
+  // One wait in the rain leaves the ox too wet to reach the oven. It backs under the eaves, and
+  // stays.
+  town = drawn_town("#########O###### ==......===....*")
+  puzzle = Puzzle.of(town, Pose { x: 2, y: 1, facing: :east }) else panic("it's a puzzle")
+  blunder = "wbb" + "w".repeat(1200)
+  expect answer([blunder, "hint"], puzzle) == "There's no safe way on from here. Type undo 1203."
+  expect answer([blunder, "undo 1203", "hint"], puzzle).starts_with("Try f")
+  expect answer([blunder, "undo 1202", "hint"], puzzle).ends_with("Type undo 1.")
+}
+
 test "new goes on to the next town, and keeps what isn't named" {
   expect answer(["new"]).starts_with("Town 8 (small).")
   expect answer(["new medium", "new 3"]).starts_with("Town 3 (medium).")
