@@ -1,5 +1,5 @@
 // Where the ox stands, and how it steps and turns. The rain plays no part here.
-import ./town { Direction, Square, Tile, Town }
+import ./town { Direction, Square, Tile, Town, widest }
 
 pub type Move = forward | back | left | right | wait
 
@@ -115,6 +115,20 @@ pub proof fn moves_can_be_reversed(town: Town, pose: Pose) {
   claim if pose.after(town, :back) is some(next) { next.after(town, :forward) == pose }
   claim if pose.after(town, :left) is some(next) { next.after(town, :right) == pose }
   claim if pose.after(town, :right) is some(next) { next.after(town, :left) == pose }
+}
+
+// The poses in a town are numbered, so that a search that repeats none of them can be shown to end.
+pub spec fn pose_count(town: Town) -> Int { 4 * (town.rows.size * widest(town.rows)) }
+
+pub spec fn pose_number(town: Town, pose: Pose) -> Int {
+  claim if pose.fits(town) { 0 <= result < pose_count(town) }
+
+  4 * (pose.y * widest(town.rows) + pose.x) + Int(pose.facing)
+}
+
+pub proof fn poses_have_their_own_numbers(town: Town, one: Pose, other: Pose) {
+  require one.fits(town), other.fits(town)
+  claim if pose_number(town, one) == pose_number(town, other) { one == other }
 }
 
 // Where a move puts the hind end, and which way the ox then faces, from coordinates alone.

@@ -1,5 +1,5 @@
 // Searches for ways to the festival.
-import ./moves { Move, Pose }
+import ./moves { Move, Pose, pose_count, pose_number }
 import ./town { Town }
 
 // Where a route ends, whatever the weather, or none if something is in its way.
@@ -18,6 +18,10 @@ data Visit { pose: Pose, route: List<Move> }
 
 // Returns a route with the fewest moves, paying no attention to the rain.
 pub fn shortest(town: Town, start: Pose) -> List<Move>? {
+  proved require start.fits(town)
+
+  claim terminates
+  claim never panics
   claim if result is some(route) { arrives(town, start, route) }
 
   // It finds a way whenever there is one, and no way is shorter.
@@ -28,6 +32,8 @@ pub fn shortest(town: Town, start: Pose) -> List<Move>? {
   var visits: List<Visit> = [Visit { pose: start, route: [] }], seen = Set.of([start]), at = 0
   while at < visits.size {
     invariant is_searched(town, start, visits, at) and is_index(seen, visits)
+    invariant has_no_repeats(town, visits) and visits.size <= pose_count(town)
+    decreases pose_count(town) - at
 
     visit = copy visits[at]
     if visit.pose.has_arrived(town) {
@@ -43,6 +49,7 @@ pub fn shortest(town: Town, start: Pose) -> List<Move>? {
     spec before = visits
     expand(edit visits, edit seen, town, visit)
     proof advances(town, start, before, visits, at)
+    proof is_bounded(town, visits)
     at += 1
   }
 
@@ -55,16 +62,16 @@ pub fn shortest(town: Town, start: Pose) -> List<Move>? {
 
 // Adds the new poses that are one move on from a visit.
 fn expand(edit visits: List<Visit>, edit seen: Set<Pose>, town: Town, from: Visit) {
-  proved require is_index(seen, visits)
+  proved require is_index(seen, visits), has_no_repeats(town, visits), from.pose.fits(town)
   proved require every visit in visits { visit.route.size <= from.route.size + 1 }
 
-  claim is_index(seen, visits) and extends(visits, old visits)
+  claim is_index(seen, visits) and has_no_repeats(town, visits) and extends(visits, old visits)
   claim every i in (old visits).size..visits.size { is_step(town, from, visits[i]) }
   claim is_expanded(town, visits, from)
 
   spec before = visits
   for done, move in Move.all {
-    invariant is_index(seen, visits) and extends(visits, before)
+    invariant is_index(seen, visits) and has_no_repeats(town, visits) and extends(visits, before)
     invariant every i in before.size..visits.size { is_step(town, from, visits[i]) }
     invariant every k in 0..done { is_tried(town, visits, from, Move.all[k]) }
 
@@ -84,6 +91,27 @@ spec fn is_index(seen: Set<Pose>, visits: [Visit]) -> Bool {
   every visit in visits { seen.has(visit.pose) } and every pose in seen {
     any visit in visits { visit.pose == pose }
   }
+}
+
+spec fn has_no_repeats(town: Town, visits: [Visit]) -> Bool {
+  every j in 0..visits.size {
+    visits[j].pose.fits(town) and every i in 0..j { visits[i].pose != visits[j].pose }
+  }
+}
+
+proof fn is_bounded(town: Town, visits: [Visit]) {
+  require has_no_repeats(town, visits)
+  claim visits.size <= pose_count(town)
+
+  prove every j in 0..visits.size {
+    every i in 0..j {
+      pose_number(town, visits[i].pose) != pose_number(town, visits[j].pose)
+    }
+  } by {
+    moves.poses_have_their_own_numbers(town, visits[i].pose, visits[j].pose)
+  }
+
+  pigeonhole_in_range(visits, visit => pose_number(town, visit.pose), 0, pose_count(town))
 }
 
 spec fn extends(later: [Visit], earlier: [Visit]) -> Bool {

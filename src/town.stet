@@ -49,3 +49,11 @@ pub fn Town.tile(self, square: Square) -> Tile {
 }
 
 pub fn Town.is_clear(self, square: Square) -> Bool { @tile(square).is_clear }
+
+// The length of the longest row.
+pub spec fn widest(rows: [List<Tile>]) -> Int {
+  claim result >= 0 and every row in rows { row.size <= result }
+
+  last = rows.last() else return 0
+  max(widest(rows[..rows.size - 1]), last.size)
+}
