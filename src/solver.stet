@@ -3,6 +3,8 @@ import ./moves { Move, Pose, Route }
 import ./ox { Ox }
 import ./town { Town }
 
+part proofs/solver_ends
+
 // The ox at the end of a route, or none if the route is blocked or goes on after the ox is ruined.
 pub spec fn followed(town: Town, start: Ox, route: [Move]) -> Ox? {
   move = route.last() else return start
@@ -58,11 +60,14 @@ data Visit { ox: Ox, route: List<Move> }
 // A breadth-first search. It passes over an ox if another reached the same pose as soon, and was at
 // least as dry on every panel.
 type Search {
-  visits: List<Visit>,  // These are in the order that they were found, which is shortest first.
+  // These are in the order that they were found, which is shortest first.
+  visits: List<Visit> = [],
   driest: Map<Pose, List<Rival>> = Map(),  // It leaves out those that a later visit has beaten.
 }
+  claim is_index(@driest, @visits)
 
 // A pose can have thousands of rivals, so each is kept in a form that one subtraction can compare.
+// Only the proof needs to know which visit it came from.
 data Rival { packed: u64, visit: Size }
 
 fn packed(ox: Ox) -> u64 {
@@ -77,33 +82,36 @@ fn is_bytewise_at_most(one: u64, other: u64) -> Bool {
   (((other | top_bits) -% one) & top_bits) == top_bits
 }
 
-fn is_no_worse(one: Ox, other: Ox) -> Bool {
+spec fn is_no_worse(one: Ox, other: Ox) -> Bool {
   one.pose == other.pose and every i in 0..6 { one.panels[i] <= other.panels[i] }
 }
 
 fn Search.has_no_worse(self, ox: Ox) -> Bool {
-  claim if result {
-    any visit in @visits { is_no_worse(visit.ox, ox) }
-  }
+  claim never panics
+  claim result == any visit in @visits { is_no_worse(visit.ox, ox) }
 
   rivals = @driest.get(ox.pose) else return false
   wanted = packed(ox)
-  for rival in reverse rivals {
-    // Confirming a match here means that the search's proof needn't rely on the index.
-    if is_bytewise_at_most(rival.packed, wanted) and is_no_worse(@visits[rival.visit].ox, ox) {
-      return true
-    }
+  for at, rival in reverse rivals {
+    invariant every k in at..rivals.size { not is_no_worse(@visits[rivals[k].visit].ox, ox) }
+
+    proof packing_keeps_order(@visits[rival.visit].ox, ox)
+    if is_bytewise_at_most(rival.packed, wanted) { return true }
   }
 
   false
 }
 
 fn Search.add(edit self, take visit: Visit) {
+  claim @visits == old @visits + [visit]
+
+  spec before = self
   newcomer = Rival { packed: packed(visit.ox), visit: @visits.size }
   edit rivals = @driest.get_or_insert(visit.ox.pose, [])
   rivals.retain(rival => not is_bytewise_at_most(newcomer.packed, rival.packed))
   rivals.push(newcomer)
   @visits.push(visit)
+  proof stays_an_index(before.driest, @driest, before.visits, @visits, old visit, newcomer)
 }
 
 // Adds the oxen that are one move on from a visit.
@@ -148,7 +156,8 @@ pub fn best_route(town: Town, start: Ox) -> List<Move>? {
     return none
   }
 
-  var search = Search { visits: [Visit { ox: start, route: [] }] }, at = 0
+  var search = Search {}, at = 0
+  search.add(Visit { ox: start, route: [] })
   while at < search.visits.size {
     invariant is_searched(town, start, search.visits, at)
 
