@@ -1,5 +1,5 @@
 // Finds the quickest route that brings the ox to the festival in one piece.
-import ./moves { Move, Pose, Route }
+import ./moves { Move, Pose, Route, pose_count, pose_number }
 import ./ox { Ox }
 import ./town { Town }
 
@@ -117,14 +117,15 @@ fn Search.add(edit self, take visit: Visit) {
 // Adds the oxen that are one move on from a visit.
 fn Search.expand(edit self, town: Town, from: Visit) {
   proved require every visit in @visits { visit.route.size <= from.route.size + 1 }
+  proved require has_no_repeats(town, @visits), from.ox.pose.fits(town)
 
-  claim extends(@visits, old @visits)
+  claim extends(@visits, old @visits) and has_no_repeats(town, @visits)
   claim every i in (old @visits).size..@visits.size { is_step(town, from, @visits[i]) }
   claim is_expanded(town, @visits, from)
 
   spec before = @visits
   for done, move in Move.all {
-    invariant extends(@visits, before)
+    invariant extends(@visits, before) and has_no_repeats(town, @visits)
     invariant every i in before.size..@visits.size { is_step(town, from, @visits[i]) }
     invariant every k in 0..done { is_tried(town, @visits, from, Move.all[k]) }
 
@@ -140,6 +141,10 @@ fn Search.expand(edit self, town: Town, from: Visit) {
 }
 
 pub fn best_route(town: Town, start: Ox) -> List<Move>? {
+  proved require start.pose.fits(town)
+
+  claim terminates
+  claim never panics
   claim if result is some(route) { wins(town, start, route) }
   claim (result is not none) == can_win(town, start)
 
@@ -160,6 +165,8 @@ pub fn best_route(town: Town, start: Ox) -> List<Move>? {
   search.add(Visit { ox: start, route: [] })
   while at < search.visits.size {
     invariant is_searched(town, start, search.visits, at)
+    invariant has_no_repeats(town, search.visits) and search.visits.size <= ox_count(town)
+    decreases ox_count(town) - at
 
     visit = copy search.visits[at]
     if visit.ox.pose.has_arrived(town) {
@@ -176,6 +183,7 @@ pub fn best_route(town: Town, start: Ox) -> List<Move>? {
     spec before = search.visits
     search.expand(town, visit)
     proof advances(town, start, before, search.visits, at)
+    proof is_bounded(town, search.visits)
     at += 1
   }
 

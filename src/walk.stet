@@ -80,6 +80,8 @@ pub type Hint =
   | take_back(Size)    // There's no way to win until this many moves are taken back.
 
 pub fn Walk.hint(self) -> Hint {
+  claim terminates
+  claim never panics
   claim if result is :go_on(route) { wins(@puzzle.town, @ox(), route) }
   claim every other: Route {
     if wins(@puzzle.town, @ox(), other.moves) {

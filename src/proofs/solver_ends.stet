@@ -64,3 +64,43 @@ proof fn stays_an_index(
     }
   }
 }
+
+spec fn has_no_repeats(town: Town, visits: [Visit]) -> Bool {
+  every j in 0..visits.size {
+    visits[j].ox.pose.fits(town) and every i in 0..j { not is_no_worse(visits[i].ox, visits[j].ox) }
+  }
+}
+
+// An ox's number is its pose's, followed by a digit in base 7 for each panel.
+spec fn ox_count(town: Town) -> Int { pose_count(town) * 117_649 }
+
+spec fn ox_number(town: Town, ox: Ox) -> Int {
+  claim if ox.pose.fits(town) { 0 <= result < ox_count(town) }
+
+  digits = ox.panels
+  pose_number(town, ox.pose) * 117_649
+    + ((((digits[0] * 7 + digits[1]) * 7 + digits[2]) * 7 + digits[3]) * 7 + digits[4]) * 7
+    + digits[5]
+}
+
+proof fn oxen_have_their_own_numbers(town: Town, one: Ox, other: Ox) {
+  require one.pose.fits(town), other.pose.fits(town)
+  claim if ox_number(town, one) == ox_number(town, other) { is_no_worse(one, other) }
+
+  moves.poses_have_their_own_numbers(town, one.pose, other.pose)
+}
+
+proof fn is_bounded(town: Town, visits: [Visit]) {
+  require has_no_repeats(town, visits)
+  claim visits.size <= ox_count(town)
+
+  prove every j in 0..visits.size {
+    every i in 0..j {
+      ox_number(town, visits[i].ox) != ox_number(town, visits[j].ox)
+    }
+  } by {
+    oxen_have_their_own_numbers(town, visits[i].ox, visits[j].ox)
+  }
+
+  pigeonhole_in_range(visits, visit => ox_number(town, visit.ox), 0, ox_count(town))
+}
