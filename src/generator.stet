@@ -1,14 +1,16 @@
 // Lays out towns until one makes a good puzzle.
 import random
 import ./layout { Scale }
-import ./moves { Move }
+import ./moves { Move, Route }
 import ./ox { Ox }
 import ./puzzle { Puzzle }
 import ./solver
-import ./town { Tile, Town }
+import ./town { Square, Tile, Town }
 
 // The same number and scale always give the same town.
 pub fn generate(number: Int, scale: Scale) -> Puzzle {
+  claim is_worth_playing(result, scale)
+
   var rng = random.stream(number, Int(scale))
   loop {
     candidate = layout.random_layout(edit rng, scale)
@@ -24,12 +26,43 @@ fn is_a_slog(puzzle: Puzzle) -> Bool { puzzle.best.size > 2 * puzzle.shortest.si
 // A town is dull if the answer is just the shortest route with a rest on the way.
 fn needs_extra_turns(puzzle: Puzzle) -> Bool { turns(puzzle.best) > turns(puzzle.shortest) }
 
-fn turns(route: [Move]) -> Int { route.count(move => move is :left | :right) }
+fn turns(route: [Move]) -> Int {
+  claim result == route.count_of(:left) + route.count_of(:right)
+
+  proof counts_add_up(route)
+  route.count(move => move is :left | :right)
+}
 
 // Would the best route be longer, or gone, if the ovens were cold?
 fn rewards_an_oven(puzzle: Puzzle) -> Bool {
-  rows = puzzle.town.rows.map(row => row.map(tile => if tile is :oven { Tile.house } else { tile }))
-  cold = Town { ..puzzle.town, rows }
-  route = solver.best_route(cold, Ox { pose: puzzle.start }) else return true
+  route = solver.best_route(without_ovens(puzzle.town), Ox { pose: puzzle.start }) else return true
   route.size > puzzle.best.size
+}
+
+fn without_ovens(town: Town) -> Town {
+  claim result.wind == town.wind
+  claim every square: Square {
+    result.tile(square) == if town.tile(square) is :oven { Tile.house } else { town.tile(square) }
+  }
+
+  rows = town.rows.map(row => row.map(tile => if tile is :oven { Tile.house } else { tile }))
+  Town { ..town, rows }
+}
+
+// What a town needs, besides being a puzzle.
+spec fn is_worth_playing(puzzle: Puzzle, scale: Scale) -> Bool {
+  (best, shortest) = (puzzle.best, puzzle.shortest)
+  best.size <= 2 * shortest.size
+    and best.count_of(:left) + best.count_of(:right)
+      > shortest.count_of(:left) + shortest.count_of(:right)
+    and (scale is :small or every route: Route {
+      if solver.wins(without_ovens(puzzle.town), Ox { pose: puzzle.start }, route.moves) {
+        route.moves.size > best.size
+      }
+    })
+}
+
+proof fn counts_add_up(route: [Move]) {
+  claim route.count(move => move is :left | :right)
+    == route.count_of(:left) + route.count_of(:right)
 }
