@@ -29,5 +29,6 @@ None.
 - Asking to undo more moves than were made changes nothing.
 - The best route always has more turns than the shortest one that was found, and is at most twice as
   long. In a medium or large town, it would be longer or impossible without the ovens.
+- A number for which 10,000 layouts are all turned down gets town 1 of that size. None is known.
 - `new` goes to the next town number, at the same size. Nothing is saved between runs.
 - The end of the input ends the game, as `quit` does, with exit code 0.

@@ -7,17 +7,35 @@ import ./puzzle { Puzzle }
 import ./solver
 import ./town { Square, Tile, Town }
 
+// About one layout in 30 is kept, so no number is expected to need this many.
+const max_layouts = 10_000
+
 // The same number and scale always give the same town.
-pub fn generate(number: Int, scale: Scale) -> Puzzle {
+pub fn generate(number: Int, scale: Scale, layouts: Size = max_layouts) -> Puzzle {
+  claim terminates
+  claim never panics except [spare]
   claim is_worth_playing(result, scale)
 
+  first_worth_playing(number, scale, layouts) else spare(scale)
+}
+
+// A number that runs out of layouts gets town 1. This has only three inputs, and a test tries them.
+fn spare(scale: Scale) -> Puzzle {
+  first_worth_playing(1, scale, max_layouts) else panic("town 1 is found at every size")
+}
+
+fn first_worth_playing(number: Int, scale: Scale, layouts: Size) -> Puzzle? {
+  claim if result is some(puzzle) { is_worth_playing(puzzle, scale) }
+
   var rng = random.stream(number, Int(scale))
-  loop {
+  for _ in 0..layouts {
     candidate = layout.random_layout(edit rng, scale)
     puzzle = Puzzle.of(candidate.town, candidate.start) else continue
     if is_a_slog(puzzle) or not needs_extra_turns(puzzle) { continue }
     if scale is :small or rewards_an_oven(puzzle) { return puzzle }
   }
+
+  none
 }
 
 // A few towns can be won only by a hundred moves of shuttling between ovens.

@@ -21,6 +21,18 @@ test "any number gives a whole town, and always the same one" {
   }
 }
 
+// The proof that every number gets a town rests on this test.
+test "there's a spare town of every size, for a number that runs out of layouts" {
+  scale = each(Scale.all)
+  expect first_worth_playing(1, scale, max_layouts) == spare(scale)
+  expect generate(2, scale, layouts: 0) == spare(scale)
+}
+
+test "numbers get towns of their own, with layouts to spare" (number: Int, scale: Scale) {
+  set_time_limit(120s)
+  expect first_worth_playing(number, scale, max_layouts / 10) is not none
+}
+
 test "different numbers give different towns" {
   var towns = List<Town>()
   for number in 1..=30 { towns.push_unique(generate(number, :small).town) }
