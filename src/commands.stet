@@ -39,6 +39,9 @@ pub fn spell(route: [Move]) -> Text {
 
 // A line with any mistake in it is refused whole, so that a slip doesn't walk the ox half way.
 pub fn parse(line: Str) -> Command {
+  claim terminates
+  claim never panics
+
   lowered = line.lower_ascii().replace(",", " ")
   words = lowered.words().list()
   match words {

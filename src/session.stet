@@ -15,6 +15,8 @@ pub fn Session.new(number: Int, scale: Scale) -> Session {
 }
 
 pub fn Session.welcome(self) -> List<Text> {
+  claim never panics
+
   opening: List<Text> = [
     "PAPER OX IN DRIZZLE",
     "Bring the ox head first to the festival. The rain wets the panels that face",
@@ -27,6 +29,8 @@ pub fn Session.welcome(self) -> List<Text> {
 }
 
 pub fn Session.respond(edit self, command: Command) -> List<Text> {
+  claim terminates
+  claim never panics except [generator.spare]
   claim obeys(command, old @walk, @walk)
   claim if command is not :new_town(_) { @walk.puzzle == (old @walk).puzzle }
 
