@@ -1,3 +1,4 @@
+import ./commands
 import ./town { Square }
 
 fn count(town: Town, wanted: Tile) -> Int {
@@ -19,6 +20,20 @@ test "any number gives a whole town, and always the same one" {
       }
     }
   }
+}
+
+// Players note down a town's number, so a change that gives it another town shouldn't go unnoticed.
+test "numbers still give the towns that they always have" {
+  (number, scale, route) = each(
+    (2, Scale.small, "lfffflbbbbbrrffff"),
+    (9999, Scale.small, "rrbbbblfffflfff"),
+    (2, Scale.medium, "fffffrrffbbllfffflbbbbbbbbbrffff"),
+    (12, Scale.medium, "rbbbbblfffffrrrfffflfffffffffrfff"),
+    (2, Scale.large, "rrbbbbbbbbrbbbbbrfffflffffflbbbblffff"),
+    (12, Scale.large, "ffffflfffflllffbbrrrfffffrffffffffffff"),
+  )
+
+  expect commands.spell(generate(number, scale).best) == route
 }
 
 // The proof that every number gets a town rests on this test.

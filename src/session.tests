@@ -109,6 +109,25 @@ test "new goes on to the next town, and keeps what isn't named" {
   expect answer(["new {Int.max_value()}", "new"]).starts_with("Town 1 (small).")
 }
 
+test "new gives the same town as starting with that number and size" {
+  fresh = Session(12, :medium).welcome().join("\n")
+  expect fresh.ends_with(answer(["ff", "new 12 medium"]))
+}
+
+test "town 1 is as README.md draws it" {
+  expect answer(["new 1"]).lines()[4..13] == [
+    "> #############################################",
+    "> ######(^) . OVN###### .  . ###### .  . ######",
+    "> ######(o) .  . :::::: .  .  .  .  .  .  . ###",
+    "> ######:::############ . ############::: . ###",
+    "> ###OVN:::############:::############:::######",
+    "> ### . :::############::: . ######### . ######",
+    "> ### .  . ::::::::::::::: .  .  .  . ***######",
+    "> ### .  .  . ###### .  .  . ##################",
+    "> #############################################",
+  ]
+}
+
 test "everything fits in 80 columns" {
   for line in answer([each("help", "new large", "fffffffffff")]).lines() { expect line.size <= 80 }
 }
