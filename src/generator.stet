@@ -47,7 +47,6 @@ fn needs_extra_turns(puzzle: Puzzle) -> Bool { turns(puzzle.best) > turns(puzzle
 fn turns(route: [Move]) -> Int {
   claim result == route.count_of(:left) + route.count_of(:right)
 
-  proof counts_add_up(route)
   route.count(move => move is :left | :right)
 }
 
@@ -78,9 +77,4 @@ spec fn is_worth_playing(puzzle: Puzzle, scale: Scale) -> Bool {
         route.moves.size > best.size
       }
     })
-}
-
-proof fn counts_add_up(route: [Move]) {
-  claim route.count(move => move is :left | :right)
-    == route.count_of(:left) + route.count_of(:right)
 }

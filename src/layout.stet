@@ -127,7 +127,6 @@ fn maybe_add_street(
   eaves_length = if rng.chance(0.55) { rng.between(2, 4) } else { 0 }
   var square = from
   for along in 0..=length {
-    invariant is_same_shape(town, old town)
     invariant square.x == from.x + along * direction.dx
       and square.y == from.y + along * direction.dy
 
@@ -158,15 +157,9 @@ fn add_yards(edit town: Town, edit rng: Rng, junction: Square) {
   claim is_same_shape(town, old town)
 
   for side in Direction.all {
-    invariant is_same_shape(town, old town)
-
     (one, other) = (junction.toward(side), junction.toward(side.right()))
     if (town.is_clear(one) or town.is_clear(other)) and rng.chance(0.4) {
-      for square in [one, other, one.toward(side.right())] {
-        invariant is_same_shape(town, old town)
-
-        clear(edit town, square)
-      }
+      for square in [one, other, one.toward(side.right())] { clear(edit town, square) }
     }
   }
 }

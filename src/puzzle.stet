@@ -82,10 +82,7 @@ proof fn only_ruin_stops_it(town: Town, start: Ox, route: [Move]) {
         and not ox.is_ruined())
   }
 
-  if route.size > 0 {
-    only_ruin_stops_it(town, start, route[..route.size - 1])
-    prove route[..route.size] == route
-  }
+  if route.size > 0 { only_ruin_stops_it(town, start, route[..route.size - 1]) }
 }
 
 // The route that's given away, whose length is announced, never puts the hind end on the festival.

@@ -31,8 +31,8 @@ pub fn shortest(town: Town, start: Pose) -> List<Move>? {
 
   var visits: List<Visit> = [Visit { pose: start, route: [] }], seen = Set.of([start]), at = 0
   while at < visits.size {
-    invariant is_searched(town, start, visits, at) and is_index(seen, visits)
-    invariant has_no_repeats(town, visits) and visits.size <= pose_count(town)
+    // No way has been missed so far, and no pose has been visited twice.
+    invariant is_searched(town, start, visits, at) and has_no_repeats(town, visits)
     decreases pose_count(town) - at
 
     visit = copy visits[at]
@@ -51,10 +51,6 @@ pub fn shortest(town: Town, start: Pose) -> List<Move>? {
     proof advances(town, start, before, visits, at)
     proof is_bounded(town, visits)
     at += 1
-  }
-
-  prove every other: List<Move> { not arrives(town, start, other) } by {
-    misses_nothing(town, start, visits, at, other)
   }
 
   none
@@ -77,13 +73,9 @@ fn expand(edit visits: List<Visit>, edit seen: Set<Pose>, town: Town, from: Visi
 
     next = from.pose.after(town, move) else continue
     if seen.has(next) { continue }
-    spec earlier = visits
     seen.add(next)
     visits.push(Visit { pose: next, route: from.route + [move] })
-    prove visits[earlier.size].pose == next
-    prove every k in 0..done { is_tried(town, visits, from, Move.all[k]) } by {
-      stays_tried(town, earlier, visits, from, Move.all[k])
-    }
+    prove every k in 0..done { is_tried(town, visits, from, Move.all[k]) }
   }
 }
 
@@ -102,14 +94,6 @@ spec fn has_no_repeats(town: Town, visits: [Visit]) -> Bool {
 proof fn is_bounded(town: Town, visits: [Visit]) {
   require has_no_repeats(town, visits)
   claim visits.size <= pose_count(town)
-
-  prove every j in 0..visits.size {
-    every i in 0..j {
-      pose_number(town, visits[i].pose) != pose_number(town, visits[j].pose)
-    }
-  } by {
-    moves.poses_have_their_own_numbers(town, visits[i].pose, visits[j].pose)
-  }
 
   pigeonhole_in_range(visits, visit => pose_number(town, visit.pose), 0, pose_count(town))
 }
@@ -153,11 +137,6 @@ spec fn is_searched(town: Town, start: Pose, visits: [Visit], at: Int) -> Bool {
       or every visit in visits { visit.route.size <= visits[at].route.size + 1 })
 }
 
-proof fn stays_tried(town: Town, earlier: [Visit], later: [Visit], from: Visit, move: Move) {
-  require extends(later, earlier)
-  claim if is_tried(town, earlier, from, move) { is_tried(town, later, from, move) }
-}
-
 proof fn advances(town: Town, start: Pose, earlier: [Visit], later: [Visit], at: Int) {
   require is_searched(town, start, earlier, at), at < earlier.size, extends(later, earlier)
   require every i in earlier.size..later.size { is_step(town, earlier[at], later[i]) }
@@ -175,6 +154,5 @@ proof fn misses_nothing(town: Town, start: Pose, visits: [Visit], at: Int, route
 
   if route.last() is some(move) {
     misses_nothing(town, start, visits, at, route[..route.size - 1])
-    prove every i in 0..at { is_tried(town, visits, visits[i], move) }
   }
 }

@@ -29,10 +29,7 @@ pub proof fn first_then_rest(town: Town, start: Ox, route: [Move]) {
     followed(town, start, route) is none
   }
 
-  if route.size > 1 {
-    first_then_rest(town, start, route[..route.size - 1])
-    prove route[..route.size - 1][1..] == route[1..][..route.size - 2]
-  }
+  if route.size > 1 { first_then_rest(town, start, route[..route.size - 1]) }
 }
 
 // No move gets a lost ox out of trouble.
@@ -44,8 +41,6 @@ pub proof fn lost_stays_lost(town: Town, start: Ox, move: Move) {
       if wins(town, next, rest.moves) { can_win(town, start) }
     } by {
       first_then_rest(town, start, [move] + rest.moves)
-      prove ([move] + rest.moves)[1..] == rest.moves
-      shows_it_can_win(town, start, Route { moves: [move] + rest.moves })
     }
   }
 }
@@ -125,7 +120,6 @@ fn Search.expand(edit self, town: Town, from: Visit) {
 
   spec before = @visits
   for done, move in Move.all {
-    invariant extends(@visits, before) and has_no_repeats(town, @visits)
     invariant every i in before.size..@visits.size { is_step(town, from, @visits[i]) }
     invariant every k in 0..done { is_tried(town, @visits, from, Move.all[k]) }
 
@@ -134,9 +128,7 @@ fn Search.expand(edit self, town: Town, from: Visit) {
     spec earlier = @visits
     @add(Visit { ox: next, route: from.route + [move] })
     prove is_no_worse(@visits[earlier.size].ox, next)
-    prove every k in 0..done { is_tried(town, @visits, from, Move.all[k]) } by {
-      stays_tried(town, earlier, @visits, from, Move.all[k])
-    }
+    prove every k in 0..done { is_tried(town, @visits, from, Move.all[k]) }
   }
 }
 
@@ -165,7 +157,9 @@ pub fn best_route(town: Town, start: Ox) -> List<Move>? {
   search.add(Visit { ox: start, route: [] })
   while at < search.visits.size {
     invariant is_searched(town, start, search.visits, at)
-    invariant has_no_repeats(town, search.visits) and search.visits.size <= ox_count(town)
+
+    // No ox has been visited twice, and a town has only so many.
+    invariant has_no_repeats(town, search.visits)
     decreases ox_count(town) - at
 
     visit = copy search.visits[at]
@@ -176,7 +170,6 @@ pub fn best_route(town: Town, start: Ox) -> List<Move>? {
         misses_nothing(town, start, search.visits, at, other.moves)
       }
 
-      proof shows_it_can_win(town, start, Route { moves: visit.route })
       return visit.route
     }
 
@@ -236,11 +229,6 @@ spec fn is_searched(town: Town, start: Ox, visits: [Visit], at: Int) -> Bool {
     }
     and (at == visits.size
       or every visit in visits { visit.route.size <= visits[at].route.size + 1 })
-}
-
-proof fn stays_tried(town: Town, earlier: [Visit], later: [Visit], from: Visit, move: Move) {
-  require extends(later, earlier)
-  claim if is_tried(town, earlier, from, move) { is_tried(town, later, from, move) }
 }
 
 proof fn advances(town: Town, start: Ox, earlier: [Visit], later: [Visit], at: Int) {

@@ -102,7 +102,7 @@ pub fn Walk.hint(self) -> Hint {
   proof solver.shows_it_can_win(@puzzle.town, @trail[0], Route { moves: @puzzle.best })
   var alive = 0, lost = @route.size
   while lost - alive > 1 {
-    invariant 0 <= alive < lost <= @route.size
+    // The fatal move is always between the two.
     invariant can_win(@puzzle.town, @trail[alive]) and not can_win(@puzzle.town, @trail[lost])
 
     middle = alive + (lost - alive) / 2

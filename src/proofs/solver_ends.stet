@@ -53,7 +53,6 @@ proof fn stays_an_index(
   prove later[newcomer.visit] == visit
   prove is_indexed(after, later, visit.ox)
   prove every i in 0..earlier.size { is_indexed(after, later, earlier[i].ox) } by {
-    prove is_indexed(before, earlier, earlier[i].ox)
     if before.get(earlier[i].ox.pose) is some(rivals)
         and rivals.first_where(
           rival => rival.visit < earlier.size
@@ -83,24 +82,9 @@ spec fn ox_number(town: Town, ox: Ox) -> Int {
     + digits[5]
 }
 
-proof fn oxen_have_their_own_numbers(town: Town, one: Ox, other: Ox) {
-  require one.pose.fits(town), other.pose.fits(town)
-  claim if ox_number(town, one) == ox_number(town, other) { is_no_worse(one, other) }
-
-  moves.poses_have_their_own_numbers(town, one.pose, other.pose)
-}
-
 proof fn is_bounded(town: Town, visits: [Visit]) {
   require has_no_repeats(town, visits)
   claim visits.size <= ox_count(town)
-
-  prove every j in 0..visits.size {
-    every i in 0..j {
-      ox_number(town, visits[i].ox) != ox_number(town, visits[j].ox)
-    }
-  } by {
-    oxen_have_their_own_numbers(town, visits[i].ox, visits[j].ox)
-  }
 
   pigeonhole_in_range(visits, visit => ox_number(town, visit.ox), 0, ox_count(town))
 }

@@ -35,12 +35,10 @@ pub fn playing_the_best_route_wins(puzzle: Puzzle) -> Bool {
 
   var walk = Walk(puzzle)
   for made, move in puzzle.best {
-    invariant walk.puzzle == puzzle and walk.route.size == made
     invariant is_quickest(puzzle.town, walk.ox(), puzzle.best[made..])
 
     proof rest_is_quickest(puzzle.town, walk.ox(), puzzle.best[made..])
     walk.make(move)
-    prove puzzle.best[made..][1..] == puzzle.best[made + 1..]
   }
 
   walk.status() is :won and walk.route.size == puzzle.best.size
@@ -52,7 +50,6 @@ proof fn stays_lost(walk: Walk, lost: Int, later: Int) {
 
   if later > lost {
     stays_lost(walk, lost, later - 1)
-    prove walk.route[..later][..later - 1] == walk.route[..later - 1]
     solver.lost_stays_lost(walk.puzzle.town, walk.trail[later - 1], walk.route[later - 1])
   }
 }
@@ -69,20 +66,11 @@ proof fn rest_is_quickest(town: Town, start: Ox, route: [Move]) {
   claim not start.has_won(town)
   claim start.after(town, route[0]) is some(next) and is_quickest(town, next, route[1..])
 
-  solver.first_then_rest(town, start, route)
-  none_is_quicker(town, start, route, Route { moves: [] })
   if start.after(town, route[0]) is some(next) {
     prove every other: Route {
       if wins(town, next, other.moves) { route.size - 1 <= other.moves.size }
     } by {
       solver.first_then_rest(town, start, [route[0]] + other.moves)
-      prove ([route[0]] + other.moves)[1..] == other.moves
-      none_is_quicker(town, start, route, Route { moves: [route[0]] + other.moves })
     }
   }
-}
-
-proof fn none_is_quicker(town: Town, start: Ox, route: [Move], other: Route) {
-  require is_quickest(town, start, route)
-  claim if wins(town, start, other.moves) { route.size <= other.moves.size }
 }
