@@ -3,6 +3,8 @@ part of walk
 
 // "If I follow the hints, I win", from any walk at all, asking again before every move.
 pub fn following_hints_wins(take walk: Walk) -> Bool {
+  claim terminates
+  claim never panics
   claim succeeds and result
 
   if walk.hint() is :take_back(count) {
@@ -31,6 +33,8 @@ pub fn following_hints_wins(take walk: Walk) -> Bool {
 // The route behind `solve` wins when it's played. No move of it is refused, as one would be if the
 // walk had already ended.
 pub fn playing_the_best_route_wins(puzzle: Puzzle) -> Bool {
+  claim terminates
+  claim never panics
   claim succeeds and result
 
   var walk = Walk(puzzle)
