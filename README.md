@@ -32,22 +32,48 @@ you like. `bbbbl bbbbb llffff` wins this one. The other commands are `undo`, `re
   festival. A turn may swing the head through the festival, but wins only if it ends there.
 
 ## What's proved
-- Each move changes each panel by just the rain and the drying above. A panel that's sheltered, or
-  turned from the wind, never gets wetter.
-- The ox never stands in a house or an oven, and it can turn exactly when the block is clear.
-- The hind end is never on the festival, in play or on the route behind `solve`, and a winning move
-  is a step forward or a turn. A step is refused only for a house, an oven or backing into the
-  festival, until the walk is over.
-- A town is kept only if it has a safe route, and none of its shortest routes wins, however many tie.
-  The route behind `solve` is safe, and no safe route is shorter.
-- The ox is always just what the moves that still stand have made it, so a move that's refused or
-  taken back leaves no mark. A soaked ox never wins.
-- A hint comes from a quickest safe route, and says that there's no way on only when there's none.
+**Moves.** A step moves the ox one square along its length, a turn faces it a quarter turn to that
+side with its hind end where it was, and a wait leaves it in place. It never stands in a house or an
+oven, and it can turn exactly when the block is clear. A step is refused only for a house, an oven
+or backing into the festival, until the walk is over. The hind end is never on the festival, and a
+winning move is a step forward or a turn.
+
+**Panels.** The ox starts dry, and each move changes each panel by just the rain and the drying
+above. A panel that's sheltered, or turned from the wind, never gets wetter. The ox wins exactly
+when its head is on the festival and every panel is below 6.
+
+**Commands.** The ox is always just what the moves that still stand have made it, so a move that's
+refused or taken back leaves no mark. A line of moves stops only at one that's refused. `undo N`
+takes back exactly N moves, or none if fewer were made, and `restart` takes back all. `hint`,
+`solve`, `map` and `help` change nothing.
+
+**Towns.** The shortest way reaches the festival, no way is shorter, and every way of that length
+ruins the ox. The route behind `solve` wins when it's played, and no safe route is shorter. It has
+more turns than the shortest way that was found, and is at most twice as long. In a medium or large
+town, it would be longer or impossible without the ovens.
+
+**Hints.** Following the hints wins, from any position, and each move that they give brings the
+festival one nearer by a quickest safe route. A hint says to undo only when there's no way on. That
+undo is allowed, leads to a place that can be won from, and takes back no more than it must.
+
+**No crashes or hangs.** Making a town for any number, and working out the answer to any line, come
+to an end without a panic, provided that town 1 exists at each size. A test checks those three.
+
+## Where the proofs stop
+- A number that runs out of layouts falls back on town 1, so it's proved to get a good town, but not
+  one of its own. That numbers do get their own, and keep them from one version to the next, is only
+  tested.
+- They set no limit on time or memory. The searches end because they never visit the same state
+  twice.
+- They're about the moves and numbers behind the screen, and not its text. They take it as given
+  which way each compass point lies on the map.
 
 ## What's only tested
-- That each move lands where it should, and that the generator comes up with a town.
-- The length that's shown for the shortest way, and how far back a hint sends you.
-- Reading commands, and all that's printed. A second player in the tests, who knows only the help
-  and the screen, checks the map and every panel move by move.
+- Which command a typed line stands for, which town `new` goes to, the command line, and reading and
+  printing lines.
+- All that's printed. A second player in the tests, who knows only the help and the screen, checks
+  the map, every panel and the list of moves after each move. It also checks the two lengths in the
+  heading, and wins by typing what `solve` and the hints say.
+- That a town has one festival and the right number of ovens, and is closed in by buildings.
 
 slow/many_towns.sh, which `stet test` doesn't run, plays `solve`'s route in 200 towns of each size.
