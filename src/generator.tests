@@ -1,3 +1,4 @@
+import tasks
 import ./commands
 import ./town { Square }
 
@@ -46,6 +47,14 @@ test "there's a spare town of every size, for a number that runs out of layouts"
 test "numbers get towns of their own, with layouts to spare" (number: Int, scale: Scale) {
   set_time_limit(120s)
   expect first_worth_playing(number, scale, max_layouts / 10) is not none
+}
+
+// On the way to each of these towns, there's a layout that no route of a playable length wins.
+test "a layout that's turned down doesn't use up the memory" {
+  set_time_limit(120s)
+  (number, scale) = each((5754, Scale.medium), (1513, Scale.large))
+  puzzle = tasks.isolated(limits: tasks.Limits { memory: 64 << 20 }, () => generate(number, scale))
+  expect outcome(puzzle, puzzle.best).has_won(puzzle.town)
 }
 
 test "different numbers give different towns" {
