@@ -4,6 +4,7 @@ import ./layout { Scale }
 import ./moves { Move, Route }
 import ./ox { Ox }
 import ./puzzle { Puzzle }
+import ./routes
 import ./solver
 import ./town { Square, Tile, Town }
 
@@ -15,6 +16,11 @@ pub fn generate(number: Int, scale: Scale, layouts: Size = max_layouts) -> Puzzl
   claim terminates
   claim never panics except [spare]
   claim is_worth_playing(result, scale)
+
+  // No search spends time or memory on routes that are too long for the town to be kept.
+  claim before solver.Search.expand(_, _, from) {
+    last routes.shortest returned some(way) and from.route.size <= 2 * way.size
+  }
 
   first_worth_playing(number, scale, layouts) else spare(scale)
 }
