@@ -37,15 +37,12 @@ fn first_worth_playing(number: Int, scale: Scale, layouts: Size) -> Puzzle? {
   for _ in 0..layouts {
     candidate = layout.random_layout(edit rng, scale)
     puzzle = Puzzle.of(candidate.town, candidate.start) else continue
-    if is_a_slog(puzzle) or not needs_extra_turns(puzzle) { continue }
+    if not needs_extra_turns(puzzle) { continue }
     if scale is :small or rewards_an_oven(puzzle) { return puzzle }
   }
 
   none
 }
-
-// A few towns can be won only by a hundred moves of shuttling between ovens.
-fn is_a_slog(puzzle: Puzzle) -> Bool { puzzle.best.size > 2 * puzzle.shortest.size }
 
 // A town is dull if the answer is just the shortest route with a rest on the way.
 fn needs_extra_turns(puzzle: Puzzle) -> Bool { turns(puzzle.best) > turns(puzzle.shortest) }
@@ -58,8 +55,8 @@ fn turns(route: [Move]) -> Int {
 
 // Would the best route be longer, or gone, if the ovens were cold?
 fn rewards_an_oven(puzzle: Puzzle) -> Bool {
-  route = solver.best_route(without_ovens(puzzle.town), Ox { pose: puzzle.start }) else return true
-  route.size > puzzle.best.size
+  cold_town = without_ovens(puzzle.town)
+  solver.best_route(cold_town, Ox { pose: puzzle.start }, max_moves: puzzle.best.size) is none
 }
 
 fn without_ovens(town: Town) -> Town {
@@ -75,9 +72,8 @@ fn without_ovens(town: Town) -> Town {
 // What a town needs, besides being a puzzle.
 spec fn is_worth_playing(puzzle: Puzzle, scale: Scale) -> Bool {
   (best, shortest) = (puzzle.best, puzzle.shortest)
-  best.size <= 2 * shortest.size
-    and best.count_of(:left) + best.count_of(:right)
-      > shortest.count_of(:left) + shortest.count_of(:right)
+  best_turns = best.count_of(:left) + best.count_of(:right)
+  best_turns > shortest.count_of(:left) + shortest.count_of(:right)
     and (scale is :small or every route: Route {
       if solver.wins(without_ovens(puzzle.town), Ox { pose: puzzle.start }, route.moves) {
         route.moves.size > best.size

@@ -26,17 +26,24 @@ pub type Puzzle {
     if routes.arrives(@town, @start, route) { route.size >= @shortest.size }
   }
 
-// Returns none unless a safe route exists, and every shortest route ruins the ox.
+  // It isn't a slog. A few towns can be won only by a hundred moves of shuttling between ovens.
+  claim @best.size <= 2 * @shortest.size
+
+// Returns none unless every shortest route ruins the ox, and some route that's at most twice as
+// long is safe.
 pub fn Puzzle.of(town: Town, start: Pose) -> Puzzle? {
   claim if result is some(puzzle) { puzzle.town == town and puzzle.start == start }
 
   // No good town is turned down.
   claim (result is not none)
-    == (start.fits(town) and not start.has_hind_on_festival(town) and needs_a_detour(town, start))
+    == (start.fits(town)
+      and not start.has_hind_on_festival(town)
+      and needs_a_detour(town, start)
+      and can_be_won_briskly(town, start))
 
   if not start.fits(town) or start.has_hind_on_festival(town) { return none }
   shortest = try routes.shortest(town, start)
-  best = try solver.best_route(town, Ox { pose: start })
+  best = try solver.best_route(town, Ox { pose: start }, max_moves: 2 * shortest.size)
   if best.size <= shortest.size { return none }
   Puzzle { town, start, shortest, best }
 }
@@ -46,6 +53,15 @@ spec fn needs_a_detour(town: Town, start: Pose) -> Bool {
   any route: List<Move> { solver.wins(town, Ox { pose: start }, route) } and any way: List<Move> {
     routes.arrives(town, start, way) and every route: List<Move> {
       if solver.wins(town, Ox { pose: start }, route) { route.size > way.size }
+    }
+  }
+}
+
+// Some route that wins is at most twice as long as any way to the festival.
+spec fn can_be_won_briskly(town: Town, start: Pose) -> Bool {
+  any route: List<Move> {
+    solver.wins(town, Ox { pose: start }, route) and every way: List<Move> {
+      if routes.arrives(town, start, way) { route.size <= 2 * way.size }
     }
   }
 }

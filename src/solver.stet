@@ -132,17 +132,25 @@ fn Search.expand(edit self, town: Town, from: Visit) {
   }
 }
 
-pub fn best_route(town: Town, start: Ox) -> List<Move>? {
+// Ruling out a route of any length can take hundreds of megabytes, so give `max_moves` if a longer
+// route would be no use.
+pub fn best_route(town: Town, start: Ox, max_moves: Int? = none) -> List<Move>? {
   proved require start.pose.fits(town)
 
   claim terminates
   claim never panics
-  claim if result is some(route) { wins(town, start, route) }
-  claim (result is not none) == can_win(town, start)
+  claim if result is some(route) { wins(town, start, route) and is_within(route, max_moves) }
+  claim if max_moves is none { (result is not none) == can_win(town, start) }
 
-  // It finds a route whenever there is one, and no route that wins is shorter.
+  // It finds a route whenever there's one within the limit, and no route that wins is shorter.
   claim every other: Route {
-    if wins(town, start, other.moves) { result is some(route) and route.size <= other.moves.size }
+    if wins(town, start, other.moves) {
+      if result is some(route) {
+        route.size <= other.moves.size
+      } else {
+        not is_within(other.moves, max_moves)
+      }
+    }
   }
 
   if start.is_ruined() {
@@ -163,6 +171,7 @@ pub fn best_route(town: Town, start: Ox) -> List<Move>? {
     decreases ox_count(town) - at
 
     visit = copy search.visits[at]
+    if max_moves is some(limit) and visit.route.size > limit { break }
     if visit.ox.pose.has_arrived(town) {
       prove every other: Route {
         if wins(town, start, other.moves) { visit.route.size <= other.moves.size }
@@ -180,11 +189,18 @@ pub fn best_route(town: Town, start: Ox) -> List<Move>? {
     at += 1
   }
 
-  prove every other: Route { not wins(town, start, other.moves) } by {
+  prove every other: Route {
+    if is_within(other.moves, max_moves) { not wins(town, start, other.moves) }
+  } by {
     misses_nothing(town, start, search.visits, at, other.moves)
   }
 
   none
+}
+
+spec fn is_within(route: [Move], max_moves: Int?) -> Bool {
+  limit = max_moves else return true
+  route.size <= limit
 }
 
 spec fn extends(later: [Visit], earlier: [Visit]) -> Bool {

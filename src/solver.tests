@@ -11,6 +11,12 @@ test "five steps with one side to the wind are safe, and six aren't" {
   expect spelled(best_route(drawn_town(".......*"), dry_ox)) == "none"
 }
 
+test "a route may be as long as the limit, and no longer" {
+  town = drawn_town("......*")
+  expect spelled(best_route(town, dry_ox, max_moves: 5)) == "fffff"
+  expect best_route(town, dry_ox, max_moves: each(4, 0, -1)) is none
+}
+
 test "eaves stretch a route" {
   expect spelled(best_route(drawn_town("...==...*"), dry_ox)) == "fffffff"
 }
