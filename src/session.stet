@@ -32,7 +32,9 @@ pub fn Session.respond(edit self, command: Command) -> List<Text> {
   claim terminates
   claim never panics except [generator.spare]
   claim obeys(command, old @walk, @walk)
-  claim if command is not :new_town(_) { @walk.puzzle == (old @walk).puzzle }
+  claim if command is not :new_town(_) {
+    @walk.puzzle == (old @walk).puzzle and @number == old @number and @scale == old @scale
+  }
 
   match command {
     :walk(route) => @make_moves(route)
