@@ -34,16 +34,30 @@ fn read_screen(lines: [Text]) -> Model {
     if lines.any(line => line.ends_with("in from the {name}.")) { model.upwind = upwind }
   }
 
-  for y, line in lines.filter(line => line.contains("###") and not line.contains("houses")) {
+  for y, line in lines.filter(line => is_map_row(line)) {
     for x in 0..(line.size - 2) / 3 {
       cell = line[2 + 3 * x..5 + 3 * x]
       if cell[1] == 'o' { model.hind = (x, y) }
       if "^>v<".has(cell[1]) { model.head = (x, y) }
-      model.squares[(x, y)] = if cell[0] == '[' { ":::" } else { cell }
+      model.squares[(x, y)] = ground(cell)
     }
   }
 
   model
+}
+
+fn is_map_row(line: Str) -> Bool {
+  (line.contains("###") or line.contains("OVN")) and not line.contains("houses")
+}
+
+// What a square would show if the ox weren't on it.
+fn ground(cell: Str) -> Text {
+  match cell[0] {
+    '(' => " . "
+    '[' => ":::"
+    '*' => "***"
+    else => cell
+  }
 }
 
 fn Model.shows(self, point: Point, cell: Str) -> Bool { @squares[point] == cell }
@@ -72,23 +86,32 @@ fn Model.play(edit self, key: u8) -> Bool {
   true
 }
 
-fn Model.weather(edit self) {
+// Each panel's square, and the way that it faces.
+fn Model.edges(self) -> List<(Point, Point)> {
   ahead = minus(@head, @hind)
   behind = minus(@hind, @head)
   left = (ahead.1, -ahead.0)
   right = (-ahead.1, ahead.0)
-  edges = [
-    (@head, ahead),
-    (@head, left),
-    (@head, right),
-    (@hind, left),
-    (@hind, right),
-    (@hind, behind),
-  ]
-  for i, (square, outward) in edges {
+  [(@head, ahead), (@head, left), (@head, right), (@hind, left), (@hind, right), (@hind, behind)]
+}
+
+fn Model.weather(edit self) {
+  for i, (square, outward) in @edges() {
     if outward == @upwind and not @shows(square, ":::") { @panels[i] += 1 }
     if @shows(plus(square, outward), "OVN") { @panels[i] = max(@panels[i] - 2, 0) }
   }
+}
+
+fn Model.exposures(self) -> List<Text> {
+  @edges().map(((square, outward)) => {
+    var text = compass_name(outward)
+    if outward == @upwind {
+      text.add(if @shows(square, ":::") { ", under the eaves" } else { ", in the rain" })
+    }
+
+    if @shows(plus(square, outward), "OVN") { text.add(", by an oven") }
+    text
+  })
 }
 
 fn Model.is_at_festival(self) -> Bool { @shows(@head, "***") }
@@ -142,9 +165,12 @@ fn play_both(edit session: Session, edit model: Model, key: u8) {
   expect lines[2].words().list()[2..].map(word => Int(word[0] - '0')) == model.panels
   gauges = lines.filter(line => line.contains(" faces "))
   expect gauges.map(line => line.count("~")) == model.panels
+  for i, exposure in model.exposures() {
+    expect gauges[i].contains("] {model.panels[i]} ") and gauges[i].ends_with(" faces {exposure}")
+  }
 
   drawn = read_screen(lines)
-  expect drawn.head == model.head and drawn.hind == model.hind
+  expect drawn.head == model.head and drawn.hind == model.hind and drawn.squares == model.squares
 
   is_ruined = model.panels.has(6)
   expect lines.any(line => line.contains("folds up")) == is_ruined
@@ -213,6 +239,10 @@ fn expect_hints_to_win(number: Int, scale: Scale, blunders: Str) {
 
 test "typing what the hints say wins, after any blunders" (number: u8, picks: List<u8>) {
   expect_hints_to_win(number, :small, picks.map(pick => "{Char("fblrw"[pick % 5])}").join(""))
+}
+
+test "typing what the hints say wins in a town whose street has an oven at each end" {
+  expect_hints_to_win(3123, :small, "")
 }
 
 test "typing what the hints say wins at every size, after standing in the rain" {
