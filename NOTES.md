@@ -1,7 +1,17 @@
 # Notes
 
 ## Open questions about the spec
-None.
+- **Should a town be turned down if a shortest route wins once waits are added?** It's kept today,
+  since the waits make the route longer. In town 69 (small), `ffffrffwfflfff` is a shortest way with
+  one wait, and nobody can do better. Of the first 9,999 towns, 12 small and 31 medium ones can be won
+  like that. In town 7486 (large), it's the route that `solve` gives. Turning them down would give
+  those numbers other towns.
+- **Should a number that runs out of layouts say so?** It gets town 1 under its own number, without a
+  word. The game could say that it's town 1, or refuse the number. None of 1 to 9,999 runs out, at any
+  size.
+- **May a hint take a few seconds?** It rules out routes of every length before it says to undo. The
+  worst of 9,999 hints in large towns took 5 s, and the largest took 310 MB. A limit on the length
+  would be quicker, but a hint could then take back moves that didn't lose the game.
 
 ## Rules that must always hold
 1. A panel's dampness is a whole number that comes only from the rain and the drying that it has had.
@@ -30,5 +40,6 @@ None.
 - The best route always has more turns than the shortest one that was found, and is at most twice as
   long. In a medium or large town, it would be longer or impossible without the ovens.
 - A number for which 10,000 layouts are all turned down gets town 1 of that size. None is known.
+- `solve` prints its route on one line, which in a large town is often wider than 80 columns.
 - `new` goes to the next town number, at the same size. Nothing is saved between runs.
 - The end of the input ends the game, as `quit` does, with exit code 0.

@@ -50,7 +50,8 @@ takes back exactly N moves, or none if fewer were made, and `restart` takes back
 **Towns.** The shortest way reaches the festival, no way is shorter, and every way of that length
 ruins the ox. The route behind `solve` wins when it's played, and no safe route is shorter. It has
 more turns than the shortest way that was found, and is at most twice as long. In a medium or large
-town, it would be longer or impossible without the ovens.
+town, it would be longer or impossible without the ovens. In making a town, the search for a safe
+route gives up once it's past twice the shortest way.
 
 **Hints.** Following the hints wins, from any position, and each move that they give brings the
 festival one nearer by a quickest safe route. A hint says to undo only when there's no way on. That
@@ -64,7 +65,7 @@ to an end without a panic, provided that town 1 exists at each size. A test chec
   one of its own. That numbers do get their own, and keep them from one version to the next, is only
   tested.
 - They set no limit on time or memory. The searches end because they never visit the same state
-  twice.
+  twice, and a hint's search has no limit on the length of a route.
 - They're about the moves and numbers behind the screen, and not its text. They take it as given
   which way each compass point lies on the map.
 
@@ -75,5 +76,6 @@ to an end without a panic, provided that town 1 exists at each size. A test chec
   the map, every panel and the list of moves after each move. It also checks the two lengths in the
   heading, and wins by typing what `solve` and the hints say.
 - That a town has one festival and the right number of ovens, and is closed in by buildings.
+- That two towns, whose discarded layouts are costly to search in full, are made within 64 MB.
 
 slow/many_towns.sh, which `stet test` doesn't run, plays `solve`'s route in 200 towns of each size.

@@ -44,7 +44,8 @@ fn first_worth_playing(number: Int, scale: Scale, layouts: Size) -> Puzzle? {
   none
 }
 
-// A town is dull if the answer is just the shortest route with a rest on the way.
+// A town is dull if the answer is just the shortest route with a rest on the way. This compares
+// only the two routes that were found, so a few such towns get through on a tie (see NOTES.md).
 fn needs_extra_turns(puzzle: Puzzle) -> Bool { turns(puzzle.best) > turns(puzzle.shortest) }
 
 fn turns(route: [Move]) -> Int {

@@ -128,6 +128,6 @@ test "town 1 is as README.md draws it" {
   ]
 }
 
-test "everything fits in 80 columns" {
+test "the help, a large map and a ruin fit in 80 columns" {
   for line in answer([each("help", "new large", "fffffffffff")]).lines() { expect line.size <= 80 }
 }
