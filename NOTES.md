@@ -1,17 +1,9 @@
 # Notes
 
 ## Open questions about the spec
-- **Should a town be turned down if a shortest route wins once waits are added?** It's kept today,
-  since the waits make the route longer. In town 69 (small), `ffffrffwfflfff` is a shortest way with
-  one wait, and nobody can do better. Of the first 9,999 towns, 12 small and 31 medium ones can be won
-  like that. In town 7486 (large), it's the route that `solve` gives. Turning them down would give
-  those numbers other towns.
-- **Should a number that runs out of layouts say so?** It gets town 1 under its own number, without a
-  word. The game could say that it's town 1, or refuse the number. None of 1 to 9,999 runs out, at any
-  size.
-- **May a hint take a few seconds?** It rules out routes of every length before it says to undo. The
-  worst of 9,999 hints in large towns took 5 s, and the largest took 310 MB. A limit on the length
-  would be quicker, but a hint could then take back moves that didn't lose the game.
+- **May the wind go back to a side that it has left?** The ticket says that it changes "each time to
+  a different side". Today a town's winds are all different, which meets either reading. Allowing
+  west, north and west again would give medium and large shifting numbers other towns.
 
 ## Rules that must always hold
 1. A panel's dampness is a whole number that comes only from the rain and the drying that it has had.
@@ -19,12 +11,14 @@
    the panel that's turned toward it.
 3. My ox never goes through a house or an oven. It can turn exactly when every square that it would
    sweep is clear.
-4. Every town that I'm given can be won in the announced number of moves.
+4. Every town that I'm given can be won in the announced number of moves, and never in fewer.
 5. I can never win by just taking a shortest route.
 6. An ox that has been soaked through never wins, and a move that's refused or taken back leaves no
    mark on it.
-7. If I follow the hints, I win.
+7. If I follow the hints, I win, whatever the wind does. They take back no more moves than they must.
 8. The ox only ever enters the festival head first.
+9. The forecast is always true. The wind on a move depends only on the town and that move's number,
+   whatever I did or took back before.
 
 ## Other rules that a player would notice
 - When several routes tie for the shortest, all of them ruin the ox. A route's length is its number
@@ -39,7 +33,16 @@
 - Asking to undo more moves than were made changes nothing.
 - The best route always has more turns than the shortest one that was found, and is at most twice as
   long. In a medium or large town, it would be longer or impossible without the ovens.
-- A number for which 10,000 layouts are all turned down gets town 1 of that size. None is known.
+- A shifting town meets those rules under its forecast. Each of its winds blows for at least three
+  moves of the best route, which would be longer or impossible if the first wind blew throughout.
+- A town is kept even if a shortest route wins once waits are added, as in town 69 (small).
+- A number for which 10,000 layouts are all turned down gets town 1 of that size and kind of wind,
+  without a word. None is known.
+- A hint may take a few seconds, because it rules out routes of every length before it says to undo.
+- The wind's line, the map's arrows and the panels show the wind that the next move will get. After a
+  win or a ruin, they show the last move's, and the line still lists the changes after that move.
+- The list of moves announces a new wind just before its first move, and not if that move is refused.
 - `solve` prints its route on one line, which in a large town is often wider than 80 columns.
-- `new` goes to the next town number, at the same size. Nothing is saved between runs.
+- `new` goes to the next town number, with the same size and kind of wind. Naming two kinds is
+  refused. Nothing is saved between runs.
 - The end of the input ends the game, as `quit` does, with exit code 0.
