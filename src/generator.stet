@@ -61,7 +61,7 @@ fn rewards_an_oven(puzzle: Puzzle) -> Bool {
 }
 
 fn without_ovens(town: Town) -> Town {
-  claim result.wind == town.wind
+  claim result.first_wind == town.first_wind and result.shifts == town.shifts
   claim every square: Square {
     result.tile(square) == if town.tile(square) is :oven { Tile.house } else { town.tile(square) }
   }

@@ -26,7 +26,7 @@ pub fn random_layout(edit rng: Rng, scale: Scale) -> Layout {
   (width, height) = (xs[xs.size - 1] + margin + 1, ys[ys.size - 1] + margin + 1)
   var town = Town {
     rows: List.filled(height, List.filled(width, Tile.house)),
-    wind: pick(edit rng, Direction.all),
+    first_wind: pick(edit rng, Direction.all),
   }
 
   spec blank = town

@@ -1,6 +1,6 @@
 // The ox's panels, and what the rain and the ovens do to them.
 import ./moves { Move, Pose }
-import ./town { Direction, Square, Town }
+import ./town { Direction, MoveNumber, Square, Town }
 
 pub const soaked = 6  // A panel that's this damp is soaked through.
 pub const oven_drying = 2
@@ -33,10 +33,10 @@ pub fn Panel.direction(self, pose: Pose) -> Direction {
   }
 }
 
-pub fn Panel.faces_wind(self, town: Town, pose: Pose) -> Bool { @direction(pose) == town.wind }
+pub fn Panel.faces_wind(self, wind: Direction, pose: Pose) -> Bool { @direction(pose) == wind }
 
-pub fn Panel.is_rained_on(self, town: Town, pose: Pose) -> Bool {
-  @faces_wind(town, pose) and town.tile(@square(pose)) is not :eaves
+pub fn Panel.is_rained_on(self, town: Town, wind: Direction, pose: Pose) -> Bool {
+  @faces_wind(wind, pose) and town.tile(@square(pose)) is not :eaves
 }
 
 pub fn Panel.faces_oven(self, town: Town, pose: Pose) -> Bool {
@@ -44,15 +44,21 @@ pub fn Panel.faces_oven(self, town: Town, pose: Pose) -> Bool {
 }
 
 // Returns the panel's dampness once the ox has spent a move in this pose.
-fn Panel.weathered(self, dampness: Dampness, town: Town, pose: Pose) -> Dampness {
+fn Panel.weathered(self, dampness: Dampness, town: Town, wind: Direction, pose: Pose) -> Dampness {
   require dampness < soaked
 
-  rain = if @is_rained_on(town, pose) { 1 } else { 0 }
+  rain = if @is_rained_on(town, wind, pose) { 1 } else { 0 }
   drying = if @faces_oven(town, pose) { oven_drying } else { 0 }
   max(dampness + rain - drying, 0)
 }
 
-pub data Ox { pose: Pose, panels: [Dampness; 6] = [0; 6] }
+pub data Ox {
+  pose: Pose,
+  panels: [Dampness; 6] = [0; 6],
+  // The number of its next move. The clock stops once the wind has settled, since all moves are
+  // alike from then on. That's what lets a search end, though the ox could wait for ever.
+  clock: MoveNumber = 1,
+}
 
 pub fn Ox.dampness(self, panel: Panel) -> Dampness { @panels[Int(panel)] }
 
@@ -73,33 +79,38 @@ pub fn Ox.has_won(self, town: Town) -> Bool {
 pub fn Ox.after(self, town: Town, move: Move) -> Ox? {
   claim (result is none) == (@is_ruined() or @pose.after(town, move) is none)
   claim if result is some(next) { @pose.after(town, move) == next.pose }
-  claim if result is some(next) {
-    every panel: Panel {
-      next.dampness(panel) == max(@dampness(panel) + change(town, next.pose, panel), 0)
-    }
-  }
+  claim if result is some(next) { is_weathered(self, next, town, town.wind_on(@clock)) }
 
   // A panel that's sheltered, or turned from the wind, never gets wetter.
   claim if result is some(next) {
     every panel: Panel {
       if next.dampness(panel) > @dampness(panel) {
-        panel.direction(next.pose) == town.wind and town.tile(panel.square(next.pose)) != :eaves
+        panel.direction(next.pose) == town.wind_on(@clock)
+          and town.tile(panel.square(next.pose)) != :eaves
       }
     }
   }
 
   if @is_ruined() { return none }
   pose = try @pose.after(town, move)
+  wind = town.wind_on(@clock)
   var panels = @panels
   for panel in Panel.all {
-    panels[Int(panel)] = panel.weathered(@dampness(panel), town, pose)
+    panels[Int(panel)] = panel.weathered(@dampness(panel), town, wind, pose)
   }
 
-  Ox { pose, panels }
+  Ox { pose, panels, clock: min(@clock + 1, town.settles_on()) }
+}
+
+// Each panel has changed by just the rain from this wind, and the drying, where the move ended.
+pub spec fn is_weathered(before: Ox, after: Ox, town: Town, wind: Direction) -> Bool {
+  every panel: Panel {
+    after.dampness(panel) == max(before.dampness(panel) + change(town, wind, after.pose, panel), 0)
+  }
 }
 
 // What one move in a pose does to a panel, worked out from coordinates alone.
-spec fn change(town: Town, pose: Pose, panel: Panel) -> Int {
+spec fn change(town: Town, wind: Direction, pose: Pose, panel: Panel) -> Int {
   (ahead_x, ahead_y) = (pose.facing.dx, pose.facing.dy)
   (along, out_x, out_y) = match panel {
     :face => (1, ahead_x, ahead_y)
@@ -111,7 +122,7 @@ spec fn change(town: Town, pose: Pose, panel: Panel) -> Int {
   }
 
   (x, y) = (pose.x + along * ahead_x, pose.y + along * ahead_y)
-  is_windward = out_x == town.wind.dx and out_y == town.wind.dy
+  is_windward = out_x == wind.dx and out_y == wind.dy
   is_wetted = is_windward and town.tile(Square { x, y }) != :eaves
   is_dried = town.tile(Square { x: x + out_x, y: y + out_y }) == :oven
   (if is_wetted { 1 } else { 0 }) - (if is_dried { 2 } else { 0 })

@@ -1,4 +1,6 @@
+import ./commands
 import ./pictures { drawn_town }
+import ./town { Shift }
 
 // The panels are in the order face, left and right shoulder, left and right haunch, tail.
 const eastward = Pose { x: 1, y: 1, facing: :east }
@@ -65,4 +67,24 @@ test "the ox can back up to the festival, and no further" {
   town = drawn_town(".*...")
   ox = Ox { pose: Pose { x: 3, y: 0, facing: :east } }.after(town, :back) else panic("clear")
   expect ox.panels == [0, 1, 0, 1, 0, 0] and ox.after(town, :back) is none
+}
+
+fn panels_after(town: Town, keys: Str) -> [Dampness; 6] {
+  :walk(route) = commands.parse(keys) else panic("they're moves")
+  var ox = Ox { pose: Pose { x: 0, y: 1, facing: :east } }
+  for move in route { ox = ox.after(town, move) else panic("it's clear") }
+  ox.panels
+}
+
+test "each move gets its own wind, and eaves and ovens work in all of them" {
+  shifts = [Shift { wind: :north, from_move: 4 }, Shift { wind: :west, from_move: 7 }]
+  town = drawn_town("##O### ==...*", :east, shifts)
+  expect panels_after(town, "fww") == [3, 0, 0, 0, 0, 0]
+  expect panels_after(town, "fww wfw") == [3, 2, 0, 0, 0, 0]
+  expect panels_after(town, "fww wfw wb") == [3, 0, 0, 0, 0, 1]
+}
+
+test "a turn counts toward the forecast, as a step or a wait does" {
+  town = drawn_town("... ...", :south, [Shift { wind: :west, from_move: 3 }])
+  expect panels_after(town, "lrw") == [0, 0, 1, 0, 1, 2]
 }

@@ -1,7 +1,7 @@
 // Lets a test draw its town.
 import ./moves { Pose }
 import ./puzzle { Puzzle }
-import ./town { Direction, Tile, Town }
+import ./town { Direction, Shift, Tile, Town }
 
 table tile_for(symbol: u8) -> Tile {
   '.'  => :street
@@ -12,8 +12,9 @@ table tile_for(symbol: u8) -> Tile {
 }
 
 // A space separates the rows.
-pub fn drawn_town(picture: Str, wind: Direction = :north) -> Town {
-  Town { rows: picture.words().map(row => row.bytes.map(symbol => tile_for(symbol))), wind }
+pub fn drawn_town(picture: Str, first_wind: Direction = :north, shifts: [Shift] = []) -> Town {
+  rows = picture.words().map(row => row.bytes.map(symbol => tile_for(symbol)))
+  Town { rows, first_wind, shifts }
 }
 
 // A straight street with an oven under its eaves. It's won by "ffffffwfwfffff", and walking

@@ -149,7 +149,7 @@ fn Session.move_to(edit self, wanted: NewTown) -> List<Text> {
 fn Session.introduce_town(self) -> List<Text> {
   puzzle = @walk.puzzle
   heading: List<Text> = [
-    "Town {@number} ({@scale.name}). The rain drives in from the {puzzle.town.wind.name}.",
+    "Town {@number} ({@scale.name}). The rain drives in from the {puzzle.town.first_wind.name}.",
     "The shortest way takes {puzzle.shortest.size} moves, and ruins the ox. A safe one takes {puzzle.best.size}.",
     view.legend,
     "",
@@ -160,7 +160,8 @@ fn Session.introduce_town(self) -> List<Text> {
 
 fn Session.scene(self) -> List<Text> {
   (town, ox) = (@walk.puzzle.town, @walk.ox())
-  view.map(town, ox.pose) + [""] + view.panels(town, ox) + [""] + @standing()
+  wind = town.wind_on(@walk.move_in_view())
+  view.map(town, wind, ox.pose) + [""] + view.panels(town, wind, ox) + [""] + @standing()
 }
 
 // Says how the walk stands, and what the player can do next.

@@ -31,10 +31,24 @@ pub table Tile | is_clear: Bool {
   oven         | false
 }
 
+pub type MoveNumber = Size where it >= 1
+
+// A change of wind. `from_move` is the first move that gets the new one.
+pub data Shift { wind: Direction, from_move: MoveNumber }
+
+// A wind is named for the side that it comes from.
 pub data Town {
   rows: List<List<Tile>>,
-  wind: Direction,  // This is where the wind comes from.
+  first_wind: Direction,
+  shifts: List<Shift> = [],  // These are in order. A steady town has none.
 }
+
+pub fn Town.wind_on(self, move_number: Int) -> Direction {
+  @shifts.last_where(shift => shift.from_move <= move_number)?.wind else @first_wind
+}
+
+// The first move of the wind that stays for good.
+pub fn Town.settles_on(self) -> MoveNumber { @shifts.last()?.from_move else 1 }
 
 // Everything beyond the edge of the map is houses.
 pub fn Town.tile(self, square: Square) -> Tile {

@@ -21,19 +21,19 @@ table arrow(direction: Direction) -> Str {
 pub const legend = "(>) head  (o) hind end  ::: eaves  OVN oven  *** festival  ### houses"
 
 // Arrows along the windward edge show which way the rain is driving.
-pub fn map(town: Town, pose: Pose) -> List<Text> {
-  rain = arrow(town.wind.opposite())
+pub fn map(town: Town, wind: Direction, pose: Pose) -> List<Text> {
+  rain = arrow(wind.opposite())
   var lines = List<Text>()
   for y, row in town.rows {
-    var line = if town.wind is :west { "{rain} " } else { "  " }
+    var line = if wind is :west { "{rain} " } else { "  " }
     for x in 0..row.size { line.add(draw_square(town, pose, Square { x, y })) }
-    if town.wind is :east { line.add(" {rain}") }
+    if wind is :east { line.add(" {rain}") }
     lines.push(line)
   }
 
   edge = " " + "  {rain}".repeat(town.rows[0].size)
-  if town.wind is :north { lines.insert(0, edge) }
-  if town.wind is :south { lines.push(edge) }
+  if wind is :north { lines.insert(0, edge) }
+  if wind is :south { lines.push(edge) }
   lines
 }
 
@@ -59,20 +59,20 @@ table condition(dampness: Dampness) -> Str {
 }
 
 // A line for each panel, with how wet it is and what it's turned toward.
-pub fn panels(town: Town, ox: Ox) -> List<Text> {
+pub fn panels(town: Town, wind: Direction, ox: Ox) -> List<Text> {
   Panel.all.map(panel => {
     dampness = ox.dampness(panel)
     gauge = "~".repeat(dampness).pad_end(soaked)
     state = "[{gauge}] {dampness} {condition(dampness).pad_end(8)}"
-    "  {panel.title.pad_end(14)} {state}  {exposure(town, ox.pose, panel)}"
+    "  {panel.title.pad_end(14)} {state}  {exposure(town, wind, ox.pose, panel)}"
   })
 }
 
-fn exposure(town: Town, pose: Pose, panel: Panel) -> Text {
+fn exposure(town: Town, wind: Direction, pose: Pose, panel: Panel) -> Text {
   var text = "faces {panel.direction(pose).name}"
-  if panel.is_rained_on(town, pose) {
+  if panel.is_rained_on(town, wind, pose) {
     text.add(", in the rain")
-  } else if panel.faces_wind(town, pose) {
+  } else if panel.faces_wind(wind, pose) {
     text.add(", under the eaves")
   }
 

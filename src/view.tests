@@ -3,26 +3,27 @@ import ./pictures { drawn_town }
 const eastward = Pose { x: 0, y: 1, facing: :east }
 
 test "the map shows the ox, and the eaves that it's under" {
-  expect map(drawn_town("#O## =.=*"), eastward)
+  expect map(drawn_town("#O## =.=*"), :north, eastward)
     == ["   v  v  v  v", "  ###OVN######", "  [o](>):::***"]
 }
 
 test "the rain comes in from the wind's side" {
   pose = Pose { x: 0, y: 0, facing: :south }
-  expect map(drawn_town(". .", :south), pose) == ["  (o)", "  (v)", "   ^"]
-  expect map(drawn_town(". .", :west), pose) == ["> (o)", "> (v)"]
-  expect map(drawn_town(". *", :east), pose) == ["  (o) <", "  *v* <"]
+  expect map(drawn_town(". ."), :south, pose) == ["  (o)", "  (v)", "   ^"]
+  expect map(drawn_town(". ."), :west, pose) == ["> (o)", "> (v)"]
+  expect map(drawn_town(". *"), :east, pose) == ["  (o) <", "  *v* <"]
 }
 
 test "each panel is reported with its condition and its exposure" {
-  expect panels(drawn_town("#O## =.=*"), Ox { pose: eastward, panels: [0, 1, 2, 3, 5, 6] }) == [
-    "  face           [      ] 0 dry       faces east",
-    "  left shoulder  [~     ] 1 speckled  faces north, in the rain, by an oven",
-    "  right shoulder [~~    ] 2 damp      faces south",
-    "  left haunch    [~~~   ] 3 wet       faces north, under the eaves",
-    "  right haunch   [~~~~~ ] 5 sagging   faces south",
-    "  tail           [~~~~~~] 6 SOAKED    faces west",
-  ]
+  expect panels(drawn_town("#O## =.=*"), :north, Ox { pose: eastward, panels: [0, 1, 2, 3, 5, 6] })
+    == [
+      "  face           [      ] 0 dry       faces east",
+      "  left shoulder  [~     ] 1 speckled  faces north, in the rain, by an oven",
+      "  right shoulder [~~    ] 2 damp      faces south",
+      "  left haunch    [~~~   ] 3 wet       faces north, under the eaves",
+      "  right haunch   [~~~~~ ] 5 sagging   faces south",
+      "  tail           [~~~~~~] 6 SOAKED    faces west",
+    ]
 }
 
 test "a row of the log marks what changed" {

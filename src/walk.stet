@@ -48,6 +48,11 @@ pub fn Walk.status(self) -> Status {
   if @ox().is_ruined() { :ruined } else if @ox().has_won(@puzzle.town) { :won } else { :walking }
 }
 
+// The move whose wind is blowing now. That's the next one, or the last if the walk is over.
+pub fn Walk.move_in_view(self) -> Int {
+  if @status() is :walking { @route.size + 1 } else { @route.size }
+}
+
 pub fn Walk.refusal(self, move: Move) -> Refusal? {
   if @status() is not :walking { return :finished }
   :blocked(try @ox().pose.obstacle(@puzzle.town, move))
