@@ -17,6 +17,14 @@ pub fn drawn_town(picture: Str, first_wind: Direction = :north, shifts: [Shift] 
   Town { rows, first_wind, shifts }
 }
 
+// A straight street that starts under eaves. The wind is north, and then east from move 7. It's won
+// by "wffffffff", which saves three steps for the second wind.
+pub fn gusty_street() -> Puzzle {
+  town =
+    drawn_town("########## ==.......* ##########", :north, [Shift { wind: :east, from_move: 7 }])
+  Puzzle.of(town, Pose { x: 0, y: 1, facing: :east }) else panic("it's a puzzle")
+}
+
 // A straight street with an oven under its eaves. It's won by "ffffffwfwfffff", and walking
 // straight through soaks the left side.
 pub fn bakery_street() -> Puzzle {

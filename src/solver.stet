@@ -1,7 +1,7 @@
 // Finds the quickest route that brings the ox to the festival in one piece.
 import ./moves { Move, Pose, Route, pose_count, pose_number }
 import ./ox { Ox }
-import ./town { Town }
+import ./town { MoveNumber, Town }
 
 part proofs/solver_ends
 
@@ -52,17 +52,24 @@ pub proof fn shows_it_can_win(town: Town, start: Ox, route: Route) {
 
 data Visit { ox: Ox, route: List<Move> }
 
-// A breadth-first search. It passes over an ox if another reached the same pose as soon, and was at
-// least as dry on every panel.
+// Two oxen can be compared only if they stand alike, and have the same weather ahead of them. Until
+// the wind has settled, one that got there sooner may be worse off.
+data Situation { pose: Pose, clock: MoveNumber }
+
+fn situation(ox: Ox) -> Situation { Situation { pose: ox.pose, clock: ox.clock } }
+
+// A breadth-first search. It passes over an ox if another reached the same situation as soon, and
+// was at least as dry on every panel.
 type Search {
   // These are in the order that they were found, which is shortest first.
   visits: List<Visit> = [],
-  driest: Map<Pose, List<Rival>> = Map(),  // It leaves out those that a later visit has beaten.
+  // It leaves out those that a later visit has beaten.
+  driest: Map<Situation, List<Rival>> = Map(),
 }
   claim is_index(@driest, @visits)
 
-// A pose can have thousands of rivals, so each is kept in a form that one subtraction can compare.
-// Only the proof needs to know which visit it came from.
+// A situation can have thousands of rivals, so each is kept in a form that one subtraction can
+// compare. Only the proof needs to know which visit it came from.
 data Rival { packed: u64, visit: Size }
 
 fn packed(ox: Ox) -> u64 {
@@ -78,14 +85,14 @@ fn is_bytewise_at_most(one: u64, other: u64) -> Bool {
 }
 
 spec fn is_no_worse(one: Ox, other: Ox) -> Bool {
-  one.pose == other.pose and every i in 0..6 { one.panels[i] <= other.panels[i] }
+  situation(one) == situation(other) and every i in 0..6 { one.panels[i] <= other.panels[i] }
 }
 
 fn Search.has_no_worse(self, ox: Ox) -> Bool {
   claim never panics
   claim result == any visit in @visits { is_no_worse(visit.ox, ox) }
 
-  rivals = @driest.get(ox.pose) else return false
+  rivals = @driest.get(situation(ox)) else return false
   wanted = packed(ox)
   for at, rival in reverse rivals {
     invariant every k in at..rivals.size { not is_no_worse(@visits[rivals[k].visit].ox, ox) }
@@ -102,7 +109,7 @@ fn Search.add(edit self, take visit: Visit) {
 
   spec before = self
   newcomer = Rival { packed: packed(visit.ox), visit: @visits.size }
-  edit rivals = @driest.get_or_insert(visit.ox.pose, [])
+  edit rivals = @driest.get_or_insert(situation(visit.ox), [])
   rivals.retain(rival => not is_bytewise_at_most(newcomer.packed, rival.packed))
   rivals.push(newcomer)
   @visits.push(visit)

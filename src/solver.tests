@@ -1,4 +1,5 @@
 import ./pictures { drawn_town }
+import ./town { Direction, Shift }
 
 const dry_ox = Ox { pose: Pose { x: 0, y: 0, facing: :east } }
 
@@ -34,4 +35,43 @@ test "a ruined ox has no route, even at the festival" {
 
 test "backing across the festival isn't a safe route" {
   expect best_route(drawn_town(".*..."), Ox { pose: Pose { x: 3, y: 0, facing: :east } }) is none
+}
+
+test "it waits under the eaves for the wind to change" {
+  town = drawn_town("==.......*", :north, [Shift { wind: :east, from_move: 7 }])
+  expect spelled(best_route(town, dry_ox)) == "wffffffff"
+}
+
+test "it waits for as long as it has to, but not for a wind that's no better" {
+  late = Shift { wind: :east, from_move: 100 }
+  expect best_route(drawn_town("==.......*", :north, [late]), dry_ox)?.size == 102
+  expect best_route(drawn_town("==............*", :north, [late]), dry_ox) is none
+}
+
+// Keeps every ox that each move can lead to. It tells an ox the move's number itself, and so
+// doesn't rely on the ox's clock.
+fn fewest_moves_by_trying_all(town: Town, max_moves: Int) -> Int? {
+  var oxen = Set.of([dry_ox])
+  for number in 1..=max_moves {
+    steady = Town { rows: town.rows, first_wind: town.wind_on(number) }
+    oxen = Set.of(oxen.keys().flat_map(ox => Move.all.filter_map(move => ox.after(steady, move))))
+    if oxen.any(ox => ox.has_won(town)) { return number }
+  }
+
+  none
+}
+
+type Spell = Int where 1 <= it <= 6
+
+test "under any forecast, it's as quick as trying every route" (
+  winds: [Direction; 3],
+  spells: [Spell; 2],
+) {
+  shifts = [
+    Shift { wind: winds[1], from_move: 1 + spells[0] },
+    Shift { wind: winds[2], from_move: 1 + spells[0] + spells[1] },
+  ]
+
+  town = drawn_town(each("==.........*", "==...=......* ####O########"), winds[0], shifts)
+  expect best_route(town, dry_ox, max_moves: 16)?.size == fewest_moves_by_trying_all(town, 16)
 }

@@ -1,5 +1,5 @@
 import ./generator
-import ./pictures { bakery_street }
+import ./pictures { bakery_street, gusty_street }
 
 fn after_steps(count: Int) -> Walk {
   var walk = Walk(bakery_street())
@@ -41,6 +41,15 @@ test "a hint goes back only as far as it must" {
 
 test "the player in the proof follows the hints from the start, from a dead end and from a ruin" {
   expect following_hints_wins(after_steps(each(0, 9, 10, 11)))
+}
+
+test "waiting too long for the wind loses the game, and a hint takes back just the extra waits" {
+  var walk = Walk(gusty_street())
+  waits = each(1..=20)
+  for _ in 0..waits { walk.make(:wait) }
+  expect walk.hint()
+    == if waits <= 3 { :go_on(List.filled(8, Move.forward)) } else { :take_back(waits - 3) }
+  expect following_hints_wins(walk)
 }
 
 test "after any blunders, following the hints wins" (number: u8, blunders: List<Move>) {

@@ -1,21 +1,21 @@
 // Why the solver's search ends: its index misses no visit, so no ox is visited twice.
 part of solver
 
-// Each rival stands for a visit to its pose, and each visit is matched or beaten by a rival.
-spec fn is_index(driest: Map<Pose, List<Rival>>, visits: [Visit]) -> Bool {
-  every pose, rivals in driest {
-    every rival in rivals { stands_for_a_visit(rival, pose, visits) }
+// Each rival stands for a visit to its situation, and each visit is matched or beaten by a rival.
+spec fn is_index(driest: Map<Situation, List<Rival>>, visits: [Visit]) -> Bool {
+  every key, rivals in driest {
+    every rival in rivals { stands_for_a_visit(rival, key, visits) }
   } and every visit in visits { is_indexed(driest, visits, visit.ox) }
 }
 
-spec fn stands_for_a_visit(rival: Rival, pose: Pose, visits: [Visit]) -> Bool {
+spec fn stands_for_a_visit(rival: Rival, key: Situation, visits: [Visit]) -> Bool {
   rival.visit < visits.size
-    and visits[rival.visit].ox.pose == pose
+    and situation(visits[rival.visit].ox) == key
     and rival.packed == packed(visits[rival.visit].ox)
 }
 
-spec fn is_indexed(driest: Map<Pose, List<Rival>>, visits: [Visit], ox: Ox) -> Bool {
-  driest.get(ox.pose) is some(rivals) and any rival in rivals {
+spec fn is_indexed(driest: Map<Situation, List<Rival>>, visits: [Visit], ox: Ox) -> Bool {
+  driest.get(situation(ox)) is some(rivals) and any rival in rivals {
     rival.visit < visits.size and is_no_worse(visits[rival.visit].ox, ox)
   }
 }
@@ -27,8 +27,8 @@ proof fn packing_keeps_order(one: Ox, other: Ox) {
 
 // A rival is dropped only for a newcomer that beats it, and so beats all that it stood in for.
 proof fn stays_an_index(
-  before: Map<Pose, List<Rival>>,
-  after: Map<Pose, List<Rival>>,
+  before: Map<Situation, List<Rival>>,
+  after: Map<Situation, List<Rival>>,
   earlier: [Visit],
   later: [Visit],
   visit: Visit,
@@ -36,15 +36,19 @@ proof fn stays_an_index(
 ) {
   require is_index(before, earlier), later == earlier + [visit]
   require newcomer.packed == packed(visit.ox), newcomer.visit == earlier.size
-  require every pose: Pose { pose == visit.ox.pose or after.get(pose) == before.get(pose) }
-  require after.has(visit.ox.pose), after[visit.ox.pose].has(newcomer)
-  require every rival in after[visit.ox.pose] {
-    rival == newcomer or (before.has(visit.ox.pose) and before[visit.ox.pose].has(rival))
+  require every key: Situation {
+    key == situation(visit.ox) or after.get(key) == before.get(key)
   }
 
-  require if before.get(visit.ox.pose) is some(rivals) {
+  require after.has(situation(visit.ox)), after[situation(visit.ox)].has(newcomer)
+  require every rival in after[situation(visit.ox)] {
+    rival == newcomer
+      or (before.has(situation(visit.ox)) and before[situation(visit.ox)].has(rival))
+  }
+
+  require if before.get(situation(visit.ox)) is some(rivals) {
     every rival in rivals {
-      is_bytewise_at_most(newcomer.packed, rival.packed) or after[visit.ox.pose].has(rival)
+      is_bytewise_at_most(newcomer.packed, rival.packed) or after[situation(visit.ox)].has(rival)
     }
   }
 
@@ -53,7 +57,7 @@ proof fn stays_an_index(
   prove later[newcomer.visit] == visit
   prove is_indexed(after, later, visit.ox)
   prove every i in 0..earlier.size { is_indexed(after, later, earlier[i].ox) } by {
-    if before.get(earlier[i].ox.pose) is some(rivals)
+    if before.get(situation(earlier[i].ox)) is some(rivals)
         and rivals.first_where(
           rival => rival.visit < earlier.size
             and is_no_worse(earlier[rival.visit].ox, earlier[i].ox)
