@@ -97,6 +97,7 @@ fn Session.make_moves(edit self, route: [Move]) -> List<Text> {
       break
     }
 
+    if view.log_shift(@walk.puzzle.town, @walk.route.size) is some(line) { log.push(line) }
     log.push(view.log_row(@walk.route.size, move, before, @walk.ox()))
   }
 
@@ -159,9 +160,10 @@ fn Session.introduce_town(self) -> List<Text> {
 }
 
 fn Session.scene(self) -> List<Text> {
-  (town, ox) = (@walk.puzzle.town, @walk.ox())
-  wind = town.wind_on(@walk.move_in_view())
-  view.map(town, wind, ox.pose) + [""] + view.panels(town, wind, ox) + [""] + @standing()
+  (town, ox, now) = (@walk.puzzle.town, @walk.ox(), @walk.move_in_view())
+  wind = town.wind_on(now)
+  map = view.map(town, wind, ox.pose) + view.forecast(town, now)
+  map + [""] + view.panels(town, wind, ox) + [""] + @standing()
 }
 
 // Says how the walk stands, and what the player can do next.

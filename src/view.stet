@@ -37,6 +37,17 @@ pub fn map(town: Town, wind: Direction, pose: Pose) -> List<Text> {
   lines
 }
 
+// The wind on this move, and the changes after it. A steady town has no forecast to show.
+pub fn forecast(town: Town, move_number: Int) -> List<Text> {
+  if town.shifts.is_empty() { return [] }
+
+  var line = "Wind: {town.wind_on(move_number).name} now"
+  to_come = town.shifts.filter(shift => shift.from_move > move_number)
+  for shift in to_come { line.add(", {shift.wind.name} from move {shift.from_move}") }
+  if to_come.is_empty() { line.add(", and it stays") }
+  ["{line}."]
+}
+
 fn draw_square(town: Town, pose: Pose, square: Square) -> Text {
   tile = town.tile(square)
   if square != pose.head() and square != pose.hind() { return symbol(tile) }
@@ -84,6 +95,12 @@ pub const log_heading: List<Text> = [
   "                      shoulders     haunches",
   "     move     face   left  right   left  right   tail",
 ]
+
+// The line that goes before a move's row, if it's the first in a new wind.
+pub fn log_shift(town: Town, move_number: Int) -> Text? {
+  shift = try town.shifts.first_where(shift => shift.from_move == move_number)
+  "The rain now drives in from the {shift.wind.name}."
+}
 
 // One move's row under `log_heading`. A sign marks each panel that the move made wetter or drier.
 pub fn log_row(number: Int, move: Move, before: Ox, after: Ox) -> Text {

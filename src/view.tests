@@ -1,4 +1,5 @@
 import ./pictures { drawn_town }
+import ./town { Shift }
 
 const eastward = Pose { x: 0, y: 1, facing: :east }
 
@@ -12,6 +13,15 @@ test "the rain comes in from the wind's side" {
   expect map(drawn_town(". ."), :south, pose) == ["  (o)", "  (v)", "   ^"]
   expect map(drawn_town(". ."), :west, pose) == ["> (o)", "> (v)"]
   expect map(drawn_town(". *"), :east, pose) == ["  (o) <", "  *v* <"]
+}
+
+test "the forecast gives the wind now, and the changes still to come" {
+  shifts = [Shift { wind: :north, from_move: 7 }, Shift { wind: :east, from_move: 15 }]
+  town = drawn_town("..", :west, shifts)
+  expect forecast(town, each(1, 6)) == ["Wind: west now, north from move 7, east from move 15."]
+  expect forecast(town, each(7, 14)) == ["Wind: north now, east from move 15."]
+  expect forecast(town, each(15, 1000)) == ["Wind: east now, and it stays."]
+  expect forecast(drawn_town(".."), 1).is_empty()
 }
 
 test "each panel is reported with its condition and its exposure" {
