@@ -1,18 +1,26 @@
 // Lays out towns until one makes a good puzzle.
-import random
+import random { Rng }
+import ./forecasts { WindKind }
 import ./layout { Scale }
-import ./moves { Move, Route }
+import ./moves { Move, Pose, Route }
 import ./ox { Ox }
 import ./puzzle { Puzzle }
 import ./routes
 import ./solver
 import ./town { Square, Tile, Town }
 
-// About one layout in 30 is kept, so no number is expected to need this many.
+// About one layout in 30 is kept, or one in 60 for a shifting wind, so no number is expected to
+// need this many.
 const max_layouts = 10_000
+const forecasts_per_layout = 3
 
-// The same number and scale always give the same town.
-pub fn generate(number: Int, scale: Scale, layouts: Size = max_layouts) -> Puzzle {
+// The same number, scale and kind of wind always give the same town.
+pub fn generate(
+  number: Int,
+  scale: Scale,
+  wind: WindKind = :steady,
+  layouts: Size = max_layouts,
+) -> Puzzle {
   claim terminates
   claim never panics except [spare]
   claim is_worth_playing(result, scale)
@@ -22,26 +30,49 @@ pub fn generate(number: Int, scale: Scale, layouts: Size = max_layouts) -> Puzzl
     last routes.shortest returned some(way) and from.route.size <= 2 * way.size
   }
 
-  first_worth_playing(number, scale, layouts) else spare(scale)
+  first_worth_playing(number, scale, wind, layouts) else spare(scale, wind)
 }
 
-// A number that runs out of layouts gets town 1. This has only three inputs, and a test tries them.
-fn spare(scale: Scale) -> Puzzle {
-  first_worth_playing(1, scale, max_layouts) else panic("town 1 is found at every size")
+// A number that runs out of layouts gets town 1. This has only six inputs, and a test tries them.
+fn spare(scale: Scale, wind: WindKind) -> Puzzle {
+  first_worth_playing(1, scale, wind, max_layouts) else panic("town 1 is found at every size")
 }
 
-fn first_worth_playing(number: Int, scale: Scale, layouts: Size) -> Puzzle? {
+fn first_worth_playing(number: Int, scale: Scale, wind: WindKind, layouts: Size) -> Puzzle? {
   claim if result is some(puzzle) { is_worth_playing(puzzle, scale) }
 
-  var rng = random.stream(number, Int(scale))
+  var rng = random.stream(number, Int(wind) * Scale.all.size + Int(scale))
   for _ in 0..layouts {
     candidate = layout.random_layout(edit rng, scale)
-    puzzle = Puzzle.of(candidate.town, candidate.start) else continue
-    if not needs_extra_turns(puzzle) { continue }
-    if scale is :small or rewards_an_oven(puzzle) { return puzzle }
+    steady = if_worth_playing(candidate.town, candidate.start, scale) else continue
+    if wind is :steady { return steady }
+    if with_shifting_wind(edit rng, steady, scale) is some(shifting) { return shifting }
   }
 
   none
+}
+
+// A search costs several times as much under a forecast, and most layouts can't be won at all. So
+// forecasts are tried only on a layout that's known to be good in the wind that they end with.
+fn with_shifting_wind(edit rng: Rng, steady: Puzzle, scale: Scale) -> Puzzle? {
+  // Whatever the wind, the best route is longer than the shortest.
+  moves = steady.shortest.size + 1
+  for _ in 0..forecasts_per_layout {
+    town = try forecasts.with_earlier_winds(edit rng, steady.town, scale.shifts, moves)
+    puzzle = if_worth_playing(town, steady.start, scale) else continue
+    if rewards_the_forecast(puzzle) { return puzzle }
+  }
+
+  none
+}
+
+fn if_worth_playing(town: Town, start: Pose, scale: Scale) -> Puzzle? {
+  puzzle = try Puzzle.of(town, start)
+  if needs_extra_turns(puzzle) and (scale is :small or rewards_an_oven(puzzle)) {
+    puzzle
+  } else {
+    none
+  }
 }
 
 // A town is dull if the answer is just the shortest route with a rest on the way. This compares
@@ -52,6 +83,12 @@ fn turns(route: [Move]) -> Int {
   claim result == route.count_of(:left) + route.count_of(:right)
 
   route.count(move => move is :left | :right)
+}
+
+// Would the best route be longer, or gone, if the first wind blew throughout?
+fn rewards_the_forecast(puzzle: Puzzle) -> Bool {
+  steady_town = Town { ..puzzle.town, shifts: [] }
+  solver.best_route(steady_town, Ox { pose: puzzle.start }, max_moves: puzzle.best.size) is none
 }
 
 // Would the best route be longer, or gone, if the ovens were cold?

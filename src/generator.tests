@@ -1,15 +1,18 @@
 import tasks
 import ./commands
-import ./town { Square }
+import ./pictures { bakery_street, gusty_street }
+import ./town { Shift, Square }
 
 fn count(town: Town, wanted: Tile) -> Int {
   town.rows.sum(row => row.count(tile => tile == wanted))
 }
 
 test "any number gives a whole town, and always the same one" {
+  set_time_limit(120s)
   (number, scale) = (each(0, 1, 2, 3, -1, Int.max_value()), each(Scale.all))
-  puzzle = generate(number, scale)
-  expect puzzle == generate(number, scale)
+  wind = each(WindKind.all)
+  puzzle = generate(number, scale, wind)
+  expect puzzle == generate(number, scale, wind)
   expect count(puzzle.town, :festival) == 1 and count(puzzle.town, :oven) == scale.ovens
 
   // Houses close the town in on every side.
@@ -37,16 +40,56 @@ test "numbers still give the towns that they always have" {
   expect commands.spell(generate(number, scale).best) == route
 }
 
+test "numbers still give the shifting towns that they always have" {
+  (scale, changes, route) = each(
+    (Scale.small, "north 6", "fffffrbbbbblfff"),
+    (Scale.medium, "west 7, north 13", "ffffflfffffrfffwffrfwblffff"),
+    (Scale.large, "south 11, west 14", "fffffffbbblbbbbrrffffrbbbbblffffrrrffffffff"),
+  )
+
+  puzzle = generate(2, scale, :shifting)
+  expect puzzle.town.shifts.map(shift => "{shift.wind.name} {shift.from_move}").join(", ")
+    == changes
+  expect commands.spell(puzzle.best) == route
+}
+
 // The proof that every number gets a town rests on this test.
-test "there's a spare town of every size, for a number that runs out of layouts" {
-  scale = each(Scale.all)
-  expect first_worth_playing(1, scale, max_layouts) == spare(scale)
-  expect generate(2, scale, layouts: 0) == spare(scale)
+test "there's a spare town of every size and kind, for a number that runs out of layouts" {
+  (scale, wind) = (each(Scale.all), each(WindKind.all))
+  expect first_worth_playing(1, scale, wind, max_layouts) == spare(scale, wind)
+  expect generate(2, scale, wind, layouts: 0) == spare(scale, wind)
 }
 
 test "numbers get towns of their own, with layouts to spare" (number: Int, scale: Scale) {
   set_time_limit(120s)
-  expect first_worth_playing(number, scale, max_layouts / 10) is not none
+  expect first_worth_playing(number, scale, :steady, max_layouts / 10) is not none
+}
+
+test "numbers get shifting towns of their own, which meet the rules on forecasts" {
+  set_time_limit(120s)
+  (number, scale) = (each(1..=8), each(Scale.all))
+  puzzle = first_worth_playing(number, scale, :shifting, max_layouts / 10) else panic("it ran out")
+  (town, best) = (puzzle.town, puzzle.best)
+  expect outcome(puzzle, best).has_won(town) and outcome(puzzle, puzzle.shortest).is_ruined()
+
+  spells = List
+    .filled_by(best.size, i => town.wind_on(i + 1))
+    .chunks_by(wind => wind)
+    .map(spell => spell.size)
+  expect spells.size == (if scale is :small { 2 } else { 3 }) and spells.all(spell => spell >= 3)
+  expect town.shifts.size == spells.size - 1
+
+  unshifted = Town { rows: town.rows, first_wind: town.wind_on(1) }
+  expect solver.best_route(unshifted, Ox { pose: puzzle.start }, max_moves: best.size) is none
+}
+
+test "a forecast has to make the best route quicker" {
+  expect rewards_the_forecast(gusty_street())
+
+  // The ox has to stop at the oven before the wind changes, so it takes 14 moves either way.
+  town = Town { ..bakery_street().town, shifts: [Shift { wind: :south, from_move: 14 }] }
+  puzzle = Puzzle.of(town, bakery_street().start) else panic("it's a puzzle")
+  expect puzzle.best.size == 14 and not rewards_the_forecast(puzzle)
 }
 
 // On the way to each of these towns, there's a layout that no route of a playable length wins.

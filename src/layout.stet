@@ -6,11 +6,11 @@ import random { Rng }
 import ./moves { Pose }
 import ./town { Direction, Square, Tile, Town }
 
-// How many junctions a town has, and how many ovens.
-pub table Scale | across: Int | down: Int | ovens: Int {
-  small         | 3           | 2         | 2
-  medium        | 4           | 3         | 3
-  large         | 5           | 4         | 5
+// How many junctions a town has, how many ovens, and how often its wind changes if it's shifting.
+pub table Scale | across: Int | down: Int | ovens: Int | shifts: Int {
+  small         | 3           | 2         | 2          | 1
+  medium        | 4           | 3         | 3          | 2
+  large         | 5           | 4         | 5          | 2
 }
 
 const margin = 2  // This leaves room for a yard and a house beyond the outermost streets.
