@@ -1,4 +1,5 @@
 // Reads the lines that the player types.
+import ./forecasts { WindKind }
 import ./layout { Scale }
 import ./moves { Move }
 
@@ -14,13 +15,13 @@ pub type Command =
   | quit
 
 // What's left out is carried over from the town that's being played.
-pub data NewTown { number: Int? = none, scale: Scale? = none }
+pub data NewTown { number: Int? = none, scale: Scale? = none, wind: WindKind? = none }
 
 pub table Mistake | advice: Str {
   unknown         | "I didn't follow that. Type moves such as ffrfl, or help."
   counted_move    | "To repeat a move, repeat its letter, as in fff."
   bad_undo        | "Type undo, or say how many moves, as in undo 3."
-  bad_new_town    | "Type new, with a number or a size if you like, as in new 12 large."
+  bad_new_town    | "Type new, with a number, size or wind if you like, as in new 12 large shifting."
 }
 
 pub table letter(move: Move) -> u8 {
@@ -70,6 +71,8 @@ fn parse_new_town(words: [Str]) -> NewTown {
       wanted.number = number
     } else if wanted.scale is none and Scale.from_name(word) is some(scale) {
       wanted.scale = scale
+    } else if wanted.wind is none and WindKind.from_name(word) is some(wind) {
+      wanted.wind = wind
     } else {
       fail Mistake.bad_new_town
     }

@@ -14,6 +14,9 @@ test "the other commands" {
   expect parse("?") == :help and parse("QUIT") == :quit
   expect parse("new") == :new_town(NewTown {})
   expect parse("new large 7") == :new_town(NewTown { number: 7, scale: :large })
+  expect parse("new steady") == :new_town(NewTown { wind: :steady })
+  expect parse(each("new 7 large shifting", "new Shifting 7 large", "new large shifting 7"))
+    == :new_town(NewTown { number: 7, scale: :large, wind: :shifting })
 }
 
 test "one mistake refuses the whole line" {
@@ -21,6 +24,9 @@ test "one mistake refuses the whole line" {
   expect parse(each("f3", "forward 3")) fails :counted_move
   expect parse(each("undo 0", "undo -1", "undo x", "undo 99999999999999999999")) fails :bad_undo
   expect parse(each("new 1 2", "new huge", "new small large")) fails :bad_new_town
+  expect parse(
+    each("new steady shifting", "new shifting shifting", "new gusty")
+  ) fails :bad_new_town
 }
 
 test "no line makes it panic" (line: Text) {

@@ -30,3 +30,35 @@ test "a town is chosen if none is named, and a wrong option is refused" with sce
     expect run_command("--size huge").exit_code == 2
   })
 }
+
+test "a shifting wind is chosen on the command line, and new keeps it until told otherwise"
+    with scenarios {
+  with_game(() => {
+    game = run_command(
+      "5 --wind shifting",
+      input: "new\nnew large\nnew steady 1 small\nbbbbl bbbbb llffff\n",
+    )
+    [_, first, second, third, fourth] =
+      game.stdout.split_text("\nTown ").list() else panic("there are four towns")
+    expect first.starts_with("5 (small, shifting). The rain") and first.count(" from move ") == 1
+    expect second.starts_with("6 (small, shifting).")
+    expect third.starts_with("7 (large, shifting).") and third.count(" from move ") == 2
+    expect fourth.starts_with("1 (small). The rain drives in from the west.\n")
+    expect not fourth.contains("Wind:") and fourth.contains("Drums!")
+    expect run_command("1 --wind steady", input: "bbbbl bbbbb llffff\n").stdout.ends_with(fourth)
+  })
+}
+
+test "two winds, or an unknown one, are refused" with scenarios {
+  with_game(() => {
+    advice = "Type new, with a number, size or wind if you like, as in new 12 large shifting.\n"
+    game = run_command("5 --wind shifting", input: "w\nnew steady shifting\nmap\n")
+    expect game.stdout.contains(advice)
+    expect game.stdout.replace(advice, "")
+      == run_command("5 --wind shifting", input: "w\nmap\n").stdout
+
+    refused = run_command("--wind gusty")
+    expect refused.exit_code == 2 and refused.stdout == ""
+    expect refused.stderr == "paper-ox: --wind has to be one of steady, shifting (see --help)\n"
+  })
+}

@@ -1,5 +1,6 @@
 // A sitting at the game. It takes the player's commands, and returns the lines to print.
 import ./commands { Command, NewTown }
+import ./forecasts { WindKind }
 import ./generator
 import ./layout { Scale }
 import ./moves { Move }
@@ -8,10 +9,10 @@ import ./town { Square }
 import ./view
 import ./walk { Hint, Refusal, Walk }
 
-pub type Session { number: Int, scale: Scale, walk: Walk }
+pub type Session { number: Int, scale: Scale, wind: WindKind, walk: Walk }
 
-pub fn Session.new(number: Int, scale: Scale) -> Session {
-  Session { number, scale, walk: Walk(generator.generate(number, scale)) }
+pub fn Session.new(number: Int, scale: Scale, wind: WindKind = :steady) -> Session {
+  Session { number, scale, wind, walk: Walk(generator.generate(number, scale, wind)) }
 }
 
 pub fn Session.welcome(self) -> List<Text> {
@@ -33,7 +34,10 @@ pub fn Session.respond(edit self, command: Command) -> List<Text> {
   claim never panics except [generator.spare]
   claim obeys(command, old @walk, @walk)
   claim if command is not :new_town(_) {
-    @walk.puzzle == (old @walk).puzzle and @number == old @number and @scale == old @scale
+    @walk.puzzle == (old @walk).puzzle
+      and @number == old @number
+      and @scale == old @scale
+      and @wind == old @wind
   }
 
   match command {
@@ -143,14 +147,15 @@ fn Session.hint(self) -> Text {
 
 fn Session.move_to(edit self, wanted: NewTown) -> List<Text> {
   following = @number.checked_add(1) else 1  // After the last town, it starts again.
-  self = Session(wanted.number else following, wanted.scale else @scale)
+  self = Session(wanted.number else following, wanted.scale else @scale, wanted.wind else @wind)
   @introduce_town()
 }
 
 fn Session.introduce_town(self) -> List<Text> {
   puzzle = @walk.puzzle
+  kind = if @wind is :shifting { ", shifting" } else { "" }
   heading: List<Text> = [
-    "Town {@number} ({@scale.name}). The rain drives in from the {puzzle.town.first_wind.name}.",
+    "Town {@number} ({@scale.name}{kind}). The rain drives in from the {puzzle.town.first_wind.name}.",
     "The shortest way takes {puzzle.shortest.size} moves, and ruins the ox. A safe one takes {puzzle.best.size}.",
     view.legend,
     "",
@@ -212,6 +217,11 @@ const help: List<Text> = [
   "beside an oven, and faces it, loses {oven_drying}. Nothing else shelters or dries, but",
   "an ox that turns round and walks backward shows the wind its other side.",
   "",
+  "In a shifting town, the wind changes as the line under the map says. North from",
+  "move 7 means that move 7 is the first to be rained on from the north. Turns and",
+  "waits count as moves, and undo takes the wind back. It can pay to wait under the",
+  "eaves for a better wind, but waiting too long can lose the game.",
+  "",
   "  {view.legend}",
   "",
   "  undo [N]             take back a move, or N of them",
@@ -219,6 +229,8 @@ const help: List<Text> = [
   "  hint                 suggest the next move",
   "  solve                give away a whole route",
   "  map                  show the town and the panels again",
-  "  new [NUMBER] [SIZE]  go to another town: small, medium or large",
+  "  new [NUMBER] [SIZE] [WIND]",
+  "                       go to another town: small, medium or large,",
+  "                       with a steady or a shifting wind",
   "  quit",
 ]

@@ -5,7 +5,8 @@ import ./town { Shift }
 
 // Types the lines in turn, and returns the answer to the last.
 fn answer(lines: [Str], puzzle: Puzzle = bakery_street()) -> Text {
-  var session = Session { number: 7, scale: :small, walk: Walk(puzzle) }, last = ""
+  wind: WindKind = if puzzle.town.shifts.is_empty() { :steady } else { :shifting }
+  var session = Session { number: 7, scale: :small, wind, walk: Walk(puzzle) }, last = ""
   for line in lines { last = session.respond(commands.parse(line)).join("\n") }
   last
 }
@@ -68,6 +69,11 @@ test "the help says to enter head first" {
   expect answer(["help"]).contains("enter head first, so it can't step back onto the festival.")
 }
 
+test "the help explains the forecast, and how to ask for one" {
+  expect answer(["help"]).contains("move 7 means that move 7 is the first to be rained on")
+  expect answer(["help"]).contains("with a steady or a shifting wind")
+}
+
 test "a ruin names the panels, and ends the walk" {
   expect answer(["fffffffffff"]).contains("through the left shoulder and the left haunch.\n")
   expect answer(["fffffffffff", "b"]).starts_with("This walk is over.\n")
@@ -115,6 +121,13 @@ test "new gives the same town as starting with that number and size" {
   expect fresh.ends_with(answer(["ff", "new 12 medium"]))
 }
 
+test "new keeps the kind of wind, and gives the same town as starting with it" {
+  fresh = Session(8, :small, :shifting).welcome().join("\n")
+  expect fresh.ends_with(answer(["new shifting"]))
+  expect fresh.ends_with(in_gusty_street(["wffffff", "new"]))
+  expect in_gusty_street(["new steady"]) == answer(["new"])
+}
+
 test "town 1 is as README.md draws it" {
   expect answer(["new 1"]).lines()[4..13] == [
     "> #############################################",
@@ -130,7 +143,9 @@ test "town 1 is as README.md draws it" {
 }
 
 test "the help, a large map and a ruin fit in 80 columns" {
-  for line in answer([each("help", "new large", "fffffffffff")]).lines() { expect line.size <= 80 }
+  for line in answer([each("help", "new large", "new large shifting", "fffffffffff")]).lines() {
+    expect line.size <= 80
+  }
 }
 
 fn in_gusty_street(lines: [Str]) -> Text { answer(lines, gusty_street()) }
