@@ -1,5 +1,6 @@
 #!/bin/sh
-# Runs test/run.sh on towns 1 to 200 of each size, which can take over a minute. After `stet build`:
+# Runs test/run.sh on towns 1 to 200 of each size and kind of wind, which can take over a minute.
+# After `stet build`:
 #   PROGRAM=$PWD/tmp/main slow/many_towns.sh
 set -eu
 

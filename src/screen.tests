@@ -1,6 +1,7 @@
 // A second player, who knows only the help text and what's on the screen. It shares none of the
 // game's rules, so it checks that the map and the numbers tell the truth.
 import ./commands
+import ./forecasts { WindKind }
 import ./layout { Scale }
 import ./session { Session }
 
@@ -11,6 +12,10 @@ data Model {
   head: Point = (0, 0),
   hind: Point = (0, 0),
   upwind: Point = (0, 0),
+  has_forecast: Bool = false,
+  to_come: List<(Int, Point)> = [],  // The move on which each later wind begins.
+  moves: Int = 0,
+  last_upwind: Point? = none,  // The wind that the last move had.
   panels: List<Int> = [0, 0, 0, 0, 0, 0],
 }
 
@@ -32,6 +37,15 @@ fn read_screen(lines: [Text]) -> Model {
   var model = Model {}
   for (name, upwind) in compass {
     if lines.any(line => line.ends_with("in from the {name}.")) { model.upwind = upwind }
+  }
+
+  if lines.first_where(line => line.starts_with("Wind: ")) is some(line) {
+    model.has_forecast = true
+    for change in line.trim_suffix(".").split_text(", ") {
+      [name, "from", "move", number] = change.words().list() else continue
+      upwind = (compass.first_where(entry => entry.0 == name) else panic("it isn't a wind")).1
+      model.to_come.push((number.to_int() else panic("it isn't a number"), upwind))
+    }
   }
 
   for y, line in lines.filter(line => is_map_row(line)) {
@@ -82,7 +96,14 @@ fn Model.play(edit self, key: u8) -> Bool {
   if key == 'b' and @shows(hind, "***") { return false }
 
   (@head, @hind) = (head, hind)
+  @moves += 1
+  @last_upwind = @upwind
   @weather()
+  if not @is_over() and @to_come.first() is some((from, upwind)) and from == @moves + 1 {
+    @upwind = upwind
+    _ = @to_come.remove(0)
+  }
+
   true
 }
 
@@ -115,6 +136,28 @@ fn Model.exposures(self) -> List<Text> {
 }
 
 fn Model.is_at_festival(self) -> Bool { @shows(@head, "***") }
+
+fn Model.is_over(self) -> Bool { @panels.has(6) or @is_at_festival() }
+
+fn Model.wind_line(self) -> Text {
+  changes = @to_come.map(((from, upwind)) => "{compass_name(upwind)} from move {from}")
+  rest = if changes.is_empty() { "and it stays" } else { changes.join(", ") }
+  "Wind: {compass_name(@upwind)} now, {rest}."
+}
+
+// Checks the arrows around the map, and the line right under it.
+fn expect_wind_shown(lines: [Text], model: Model) {
+  top = lines.find_where(line => is_map_row(line)) else panic("there's a map")
+  bottom = lines.find_last_where(line => is_map_row(line)) else panic("there's a map")
+  wind = compass_name(model.upwind)
+  expect lines[top - 1].ends_with(" v") == (wind == "north")
+  expect lines[bottom + 1].ends_with(" ^") == (wind == "south")
+  expect lines[top].starts_with("> ") == (wind == "west")
+  expect lines[top].ends_with(" <") == (wind == "east")
+
+  under = lines[if wind == "south" { bottom + 2 } else { bottom + 1 }]
+  expect under == if model.has_forecast { model.wind_line() } else { "" }
+}
 
 // The moves that there's room for, and which way each goes.
 fn Model.choices(self) -> Text {
@@ -156,12 +199,16 @@ fn say(edit session: Session, line: Str) -> List<Text> { session.respond(command
 
 // Plays one key in both, and compares the log, the panels, the map and the ending.
 fn play_both(edit session: Session, edit model: Model, key: u8) {
-  lines = say(edit session, "{Char(key)}")
+  var lines = say(edit session, "{Char(key)}")
+  is_new_wind = model.last_upwind is some(last) and last != model.upwind
+  announcement = "The rain now drives in from the {compass_name(model.upwind)}."
   if not model.play(key) {
     expect lines[0].contains("no room to turn") or lines[0].contains("can't step")
     return
   }
 
+  if is_new_wind { expect lines.remove(2) == announcement }
+  expect lines[2].words().first() == "{model.moves}"
   expect lines[2].words().list()[2..].map(word => Int(word[0] - '0')) == model.panels
   gauges = lines.filter(line => line.contains(" faces "))
   expect gauges.map(line => line.count("~")) == model.panels
@@ -171,6 +218,7 @@ fn play_both(edit session: Session, edit model: Model, key: u8) {
 
   drawn = read_screen(lines)
   expect drawn.head == model.head and drawn.hind == model.hind and drawn.squares == model.squares
+  expect_wind_shown(lines, model)
 
   is_ruined = model.panels.has(6)
   expect lines.any(line => line.contains("folds up")) == is_ruined
@@ -184,15 +232,36 @@ test "the screen agrees with the help, whatever is typed" (number: u8, picks: Li
   var session = Session(number, :small)
   var model = read_screen(session.welcome())
   for pick in picks {
-    if model.panels.has(6) or model.is_at_festival() { break }
+    if model.is_over() { break }
     play_both(edit session, edit model, "fblrw"[pick % 5])
   }
 }
 
+// One pick in eight takes back a move, or all of them.
+test "the forecast comes true, whatever is typed or taken back" (number: u8, picks: List<u8>) {
+  set_time_limit(120s)
+  var session = Session(number, :small, :shifting)
+  var history: List<Model> = [read_screen(session.welcome())]
+  for pick in picks {
+    choice = pick % 32
+    if choice >= 28 and history.size > 1 {
+      lines = say(edit session, if choice == 31 { "restart" } else { "undo" })
+      history.truncate(if choice == 31 { 1 } else { history.size - 1 })
+      expect_wind_shown(lines, history[history.size - 1])
+    } else if not history[history.size - 1].is_over() {
+      var model = copy history[history.size - 1]
+      play_both(edit session, edit model, "fblrw"[choice % 5])
+      if model.moves == history.size { history.push(model) }
+    }
+  }
+}
+
 test "the route that's given away wins, and the heading's numbers are right" {
-  var session = Session(each(1..=8), each(Scale.all))
+  set_time_limit(120s)
+  var session = Session(each(1..=8), each(Scale.all), each(WindKind.all))
   welcome = session.welcome()
   var model = read_screen(welcome)
+  expect_wind_shown(welcome, model)
   shortest = fewest_moves(model)
 
   route = say(edit session, "solve")[0].cut_last(' ').1 else panic("the route is the last word")
@@ -206,11 +275,11 @@ test "the route that's given away wins, and the heading's numbers are right" {
 }
 
 // Makes the blunders, and then types what each hint says to.
-fn expect_hints_to_win(number: Int, scale: Scale, blunders: Str) {
-  var session = Session(number, scale)
+fn expect_hints_to_win(number: Int, scale: Scale, blunders: Str, wind: WindKind = :steady) {
+  var session = Session(number, scale, wind)
   var model = read_screen(session.welcome()), history = List<Model>()
   for key in blunders.bytes {
-    if model.panels.has(6) or model.is_at_festival() { break }
+    if model.is_over() { break }
     var trial = copy model
     if trial.play(key) { history.push(model) }
     play_both(edit session, edit model, key)
@@ -241,10 +310,17 @@ test "typing what the hints say wins, after any blunders" (number: u8, picks: Li
   expect_hints_to_win(number, :small, picks.map(pick => "{Char("fblrw"[pick % 5])}").join(""))
 }
 
+test "typing what the hints say wins in a shifting town too" (number: u8, picks: List<u8>) {
+  set_time_limit(120s)
+  blunders = picks.map(pick => "{Char("fblrw"[pick % 5])}").join("")
+  expect_hints_to_win(number, :small, blunders, :shifting)
+}
+
 test "typing what the hints say wins in a town whose street has an oven at each end" {
   expect_hints_to_win(3123, :small, "")
 }
 
 test "typing what the hints say wins at every size, after standing in the rain" {
-  expect_hints_to_win(each(1..=3), each(Scale.all), "flfrbwwwwww")
+  set_time_limit(120s)
+  expect_hints_to_win(each(1..=3), each(Scale.all), "flfrbwwwwww", each(WindKind.all))
 }

@@ -8,22 +8,28 @@ expect_text() {
 
 # The route that the game gives away wins head first, in the announced number of moves. It's typed
 # a move to a line, so that the map is drawn after each.
-for size in small medium large; do
-  for town in $(seq 1 "${LAST_TOWN:-50}"); do
-    route=$(echo solve | "$PROGRAM" "$town" --size "$size" | sed -n 's/.* route is \(.*\)\.$/\1/p')
-    echo "$route" | fold -w 1 | "$PROGRAM" "$town" --size "$size" > out
+play_towns() {
+  size=$1 wind=$2
+  for town in $(seq 1 "$3"); do
+    route=$(echo solve | "$PROGRAM" "$town" --size "$size" --wind "$wind" | sed -n 's/.* route is \(.*\)\.$/\1/p')
+    echo "$route" | fold -w 1 | "$PROGRAM" "$town" --size "$size" --wind "$wind" > out
     expect_text out "A safe one takes ${#route}."
     expect_text out "dances into the festival after ${#route} moves."
     expect_text out 'Nobody could do it in fewer.'
     case $route in
       *[flr]) ;;
-      *) echo "town $town ($size): $route doesn't end head first"; exit 1 ;;
+      *) echo "town $town ($size, $wind): $route doesn't end head first"; exit 1 ;;
     esac
     if grep -qF '*o*' out; then
-      echo "town $town ($size): $route puts the hind end on the festival"
+      echo "town $town ($size, $wind): $route puts the hind end on the festival"
       exit 1
     fi
   done
+}
+
+for size in small medium large; do
+  play_towns "$size" steady "${LAST_TOWN:-50}"
+  play_towns "$size" shifting "${LAST_TOWN:-20}"
 done
 
 # In town 1, the ox can wait for ever after two steps back. After 200,000 moves, a hint still finds
