@@ -44,7 +44,13 @@ pub fn Panel.faces_oven(self, town: Town, pose: Pose) -> Bool {
 }
 
 // Returns the panel's dampness once the ox has spent a move in this pose.
-fn Panel.weathered(self, dampness: Dampness, town: Town, wind: Direction, pose: Pose) -> Dampness {
+inline fn Panel.weathered(
+  self,
+  dampness: Dampness,
+  town: Town,
+  wind: Direction,
+  pose: Pose,
+) -> Dampness {
   require dampness < soaked
 
   rain = if @is_rained_on(town, wind, pose) { 1 } else { 0 }
@@ -94,11 +100,16 @@ pub fn Ox.after(self, town: Town, move: Move) -> Ox? {
   if @is_ruined() { return none }
   pose = try @pose.after(town, move)
   wind = town.wind_on(@clock)
-  var panels = @panels
-  for panel in Panel.all {
-    panels[Int(panel)] = panel.weathered(@dampness(panel), town, wind, pose)
-  }
 
+  // These are written out because a loop over the panels makes every search a fifth slower.
+  panels = [
+    Panel.face.weathered(@dampness(:face), town, wind, pose),
+    Panel.left_shoulder.weathered(@dampness(:left_shoulder), town, wind, pose),
+    Panel.right_shoulder.weathered(@dampness(:right_shoulder), town, wind, pose),
+    Panel.left_haunch.weathered(@dampness(:left_haunch), town, wind, pose),
+    Panel.right_haunch.weathered(@dampness(:right_haunch), town, wind, pose),
+    Panel.tail.weathered(@dampness(:tail), town, wind, pose),
+  ]
   Ox { pose, panels, clock: min(@clock + 1, town.settles_on()) }
 }
 
