@@ -23,7 +23,7 @@ pub fn generate(
 ) -> Puzzle {
   claim terminates
   claim never panics except [spare]
-  claim is_worth_playing(result, scale)
+  claim is_worth_playing(result, scale) and has_its_wind(result, scale, wind)
 
   // No search spends time or memory on routes that are too long for the town to be kept.
   claim before solver.Search.expand(_, _, from) {
@@ -39,7 +39,9 @@ fn spare(scale: Scale, wind: WindKind) -> Puzzle {
 }
 
 fn first_worth_playing(number: Int, scale: Scale, wind: WindKind, layouts: Size) -> Puzzle? {
-  claim if result is some(puzzle) { is_worth_playing(puzzle, scale) }
+  claim if result is some(puzzle) {
+    is_worth_playing(puzzle, scale) and has_its_wind(puzzle, scale, wind)
+  }
 
   var rng = random.stream(number, Int(wind) * Scale.all.size + Int(scale))
   for _ in 0..layouts {
@@ -55,6 +57,10 @@ fn first_worth_playing(number: Int, scale: Scale, wind: WindKind, layouts: Size)
 // A search costs several times as much under a forecast, and most layouts can't be won at all. So
 // forecasts are tried only on a layout that's known to be good in the wind that they end with.
 fn with_shifting_wind(edit rng: Rng, steady: Puzzle, scale: Scale) -> Puzzle? {
+  claim if result is some(puzzle) {
+    is_worth_playing(puzzle, scale) and has_its_wind(puzzle, scale, :shifting)
+  }
+
   // Whatever the wind, the best route is longer than the shortest.
   moves = steady.shortest.size + 1
   for _ in 0..forecasts_per_layout {
@@ -67,6 +73,10 @@ fn with_shifting_wind(edit rng: Rng, steady: Puzzle, scale: Scale) -> Puzzle? {
 }
 
 fn if_worth_playing(town: Town, start: Pose, scale: Scale) -> Puzzle? {
+  claim if result is some(puzzle) {
+    puzzle.town == town and puzzle.start == start and is_worth_playing(puzzle, scale)
+  }
+
   puzzle = try Puzzle.of(town, start)
   if needs_extra_turns(puzzle) and (scale is :small or rewards_an_oven(puzzle)) {
     puzzle
@@ -117,4 +127,20 @@ spec fn is_worth_playing(puzzle: Puzzle, scale: Scale) -> Bool {
         route.moves.size > best.size
       }
     })
+}
+
+// A steady wind never changes. A shifting one does so as often as it should, and the forecast
+// matters.
+spec fn has_its_wind(puzzle: Puzzle, scale: Scale, wind: WindKind) -> Bool {
+  town = puzzle.town
+  if wind is :steady { return town.shifts.is_empty() }
+
+  unshifted = Town { rows: town.rows, first_wind: town.first_wind }
+  town.shifts.size == (if scale is :small { 1 } else { 2 })
+    and forecasts.has_fair_spells(town, puzzle.best.size)
+    and every route: Route {
+      if solver.wins(unshifted, Ox { pose: puzzle.start }, route.moves) {
+        route.moves.size > puzzle.best.size
+      }
+    }
 }

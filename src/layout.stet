@@ -20,6 +20,7 @@ pub data Layout { town: Town, start: Pose }
 pub fn random_layout(edit rng: Rng, scale: Scale) -> Layout {
   claim terminates
   claim never panics
+  claim result.town.shifts.is_empty()
 
   xs = street_positions(edit rng, scale.across)
   ys = street_positions(edit rng, scale.down)
@@ -192,7 +193,8 @@ spec fn is_on_map(town: Town, x: Int, y: Int) -> Bool {
 }
 
 spec fn is_same_shape(one: Town, other: Town) -> Bool {
-  one.rows.size == other.rows.size
+  one.shifts.size == other.shifts.size
+    and one.rows.size == other.rows.size
     and every y in 0..one.rows.size { one.rows[y].size == other.rows[y].size }
 }
 

@@ -85,6 +85,7 @@ pub fn Ox.has_won(self, town: Town) -> Bool {
 pub fn Ox.after(self, town: Town, move: Move) -> Ox? {
   claim (result is none) == (@is_ruined() or @pose.after(town, move) is none)
   claim if result is some(next) { @pose.after(town, move) == next.pose }
+  claim if result is some(next) { next.clock == min(@clock + 1, town.settles_on()) }
   claim if result is some(next) { is_weathered(self, next, town, town.wind_on(@clock)) }
 
   // A panel that's sheltered, or turned from the wind, never gets wetter.

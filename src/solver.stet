@@ -1,6 +1,6 @@
 // Finds the quickest route that brings the ox to the festival in one piece.
 import ./moves { Move, Pose, Route, pose_count, pose_number }
-import ./ox { Ox }
+import ./ox { Ox, is_weathered }
 import ./town { MoveNumber, Town }
 
 part proofs/solver_ends
@@ -30,6 +30,22 @@ pub proof fn first_then_rest(town: Town, start: Ox, route: [Move]) {
   }
 
   if route.size > 1 { first_then_rest(town, start, route[..route.size - 1]) }
+}
+
+// "The forecast is always true": whatever came before it, a route's last move gets its number's
+// wind.
+pub proof fn forecast_is_true(town: Town, start: Pose, route: [Move]) {
+  claim if followed(town, Ox { pose: start }, route) is some(ox) {
+    ox.clock == min(route.size + 1, town.settles_on())
+  }
+
+  claim if 0 < route.size <= Int.max_value()
+      and followed(town, Ox { pose: start }, route[..route.size - 1]) is some(before)
+      and followed(town, Ox { pose: start }, route) is some(after) {
+    is_weathered(before, after, town, town.wind_on(route.size))
+  }
+
+  if route.size > 0 { forecast_is_true(town, start, route[..route.size - 1]) }
 }
 
 // No move gets a lost ox out of trouble.
@@ -119,7 +135,7 @@ fn Search.add(edit self, take visit: Visit) {
 // Adds the oxen that are one move on from a visit.
 fn Search.expand(edit self, town: Town, from: Visit) {
   proved require every visit in @visits { visit.route.size <= from.route.size + 1 }
-  proved require has_no_repeats(town, @visits), from.ox.pose.fits(town)
+  proved require has_no_repeats(town, @visits), belongs_in(town, from.ox)
 
   claim extends(@visits, old @visits) and has_no_repeats(town, @visits)
   claim every i in (old @visits).size..@visits.size { is_step(town, from, @visits[i]) }
@@ -142,7 +158,7 @@ fn Search.expand(edit self, town: Town, from: Visit) {
 // Ruling out a route of any length can take hundreds of megabytes, so give `max_moves` if a longer
 // route would be no use.
 pub fn best_route(town: Town, start: Ox, max_moves: Int? = none) -> List<Move>? {
-  proved require start.pose.fits(town)
+  proved require belongs_in(town, start)
 
   claim terminates
   claim never panics
@@ -203,6 +219,11 @@ pub fn best_route(town: Town, start: Ox, max_moves: Int? = none) -> List<Move>? 
   }
 
   none
+}
+
+// The ox stands on clear ground, and its clock hasn't run past the forecast.
+pub spec fn belongs_in(town: Town, ox: Ox) -> Bool {
+  ox.pose.fits(town) and ox.clock <= town.settles_on()
 }
 
 spec fn is_within(route: [Move], max_moves: Int?) -> Bool {

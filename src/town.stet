@@ -44,6 +44,14 @@ pub data Town {
 }
 
 pub fn Town.wind_on(self, move_number: Int) -> Direction {
+  claim if every shift in @shifts { move_number < shift.from_move } { result == @first_wind }
+  claim every i in 0..@shifts.size {
+    if @shifts[i].from_move <= move_number
+        and every later in i + 1..@shifts.size { move_number < @shifts[later].from_move } {
+      result == @shifts[i].wind
+    }
+  }
+
   @shifts.last_where(shift => shift.from_move <= move_number)?.wind else @first_wind
 }
 

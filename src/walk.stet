@@ -1,6 +1,6 @@
 // One attempt at a puzzle: the moves so far, and the ox as it was after each.
 import ./moves { Move, Route }
-import ./ox { Ox, Panel }
+import ./ox { Ox, Panel, is_weathered }
 import ./puzzle { Puzzle }
 import ./solver { can_win, followed, wins }
 import ./town { Square, Town }
@@ -16,6 +16,9 @@ pub type Walk { pub readonly puzzle: Puzzle, pub readonly route: List<Move>, tra
 
   // It never stands in a house or an oven.
   claim every ox in @trail { ox.pose.fits(@puzzle.town) }
+
+  // Its clock keeps to the number of moves that still stand.
+  claim every i in 0..@trail.size { @trail[i].clock == min(i + 1, @puzzle.town.settles_on()) }
 
   // The ox only ever enters the festival head first.
   claim every ox in @trail { not ox.pose.has_hind_on_festival(@puzzle.town) }
@@ -64,6 +67,11 @@ pub fn Walk.make(edit self, move: Move) {
   claim if fails { self == old self } else { @route == old @route + [move] }
   claim @puzzle == old @puzzle
   claim if succeeds and @ox().has_won(@puzzle.town) { move is :forward | :left | :right }
+
+  // The forecast is true: the move gets its number's wind, whatever was done or taken back before.
+  claim if succeeds {
+    is_weathered((old self).ox(), @ox(), @puzzle.town, @puzzle.town.wind_on(@route.size))
+  }
 
   if @refusal(move) is some(refusal) { fail refusal }
   next = @ox().after(@puzzle.town, move) else panic("a move that isn't refused can be made")
