@@ -6,7 +6,8 @@
   west, north and west again would give medium and large shifting numbers other towns.
 
 ## Rules that must always hold
-1. A panel's dampness is a whole number that comes only from the rain and the drying that it has had.
+1. A panel's dampness is a whole number that comes only from the rain and the drying that it has
+   had.
 2. The rain wets only the panels that face the wind and aren't under eaves, and an oven dries only
    the panel that's turned toward it.
 3. My ox never goes through a house or an oven. It can turn exactly when every square that it would
@@ -15,7 +16,8 @@
 5. I can never win by just taking a shortest route.
 6. An ox that has been soaked through never wins, and a move that's refused or taken back leaves no
    mark on it.
-7. If I follow the hints, I win, whatever the wind does. They take back no more moves than they must.
+7. If I follow the hints, I win, whatever the wind does. They take back no more moves than they
+   must.
 8. The ox only ever enters the festival head first.
 9. The forecast is always true. The wind on a move depends only on the town and that move's number,
    whatever I did or took back before.
@@ -35,13 +37,17 @@
   long. In a medium or large town, it would be longer or impossible without the ovens.
 - A shifting town meets those rules under its forecast. Each of its winds blows for at least three
   moves of the best route, which would be longer or impossible if the first wind blew throughout.
+- The wind's last change comes by move 15, since later ones make towns and hints slower. A shifting
+  town's streets would also make a good steady town in its last wind, but they aren't those of the
+  steady town with the same number.
 - A town is kept even if a shortest route wins once waits are added, as in town 69 (small).
 - A number for which 10,000 layouts are all turned down gets town 1 of that size and kind of wind,
   without a word. None is known.
 - A hint may take a few seconds, because it rules out routes of every length before it says to undo.
-- The wind's line, the map's arrows and the panels show the wind that the next move will get. After a
-  win or a ruin, they show the last move's, and the line still lists the changes after that move.
-- The list of moves announces a new wind just before its first move, and not if that move is refused.
+- The wind's line, the map's arrows and the panels show the wind that the next move will get. After
+  a win or a ruin, they show the last move's, and the line still lists the changes after that move.
+- The list of moves announces a new wind just before its first move, and not if that move is
+  refused.
 - `solve` prints its route on one line, which in a large town is often wider than 80 columns.
 - `new` goes to the next town number, with the same size and kind of wind. Naming two kinds is
   refused. Nothing is saved between runs.

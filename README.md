@@ -4,8 +4,9 @@ A route puzzle for the terminal. Steer a paper ox through the rain to the festiv
 that no one panel gets soaked through. There's always a safe way, and it's never the shortest.
 
     stet build
-    tmp/main                    # a random small town
-    tmp/main 12 --size large    # a number and a size always give the same town
+    tmp/main                        # a random small town
+    tmp/main 12 --size large        # a number, a size and a kind of wind always give the same town
+    tmp/main 124 --wind shifting    # the wind changes on the way
 
 ## Playing
 This is town 1, with the rain driving in from the west:
@@ -25,11 +26,57 @@ you like. `bbbbl bbbbb llffff` wins this one. The other commands are `undo`, `re
 `solve`, `map`, `new`, `help` and `quit`.
 
 - The ox has six panels: a face, two shoulders, two haunches and a tail.
-- After each move, a panel that faces the wind gains 1, unless its half of the ox is under eaves. One
-  that faces an oven in the next square loses 2, down to 0. At 6 it's soaked, and the ox is ruined.
+- After each move, a panel that faces the wind gains 1, unless its half of the ox is under eaves.
+  One that faces an oven in the next square loses 2, down to 0. At 6 it's soaked, and the ox is
+  ruined.
 - A turn swings the head around the hind end, and needs the whole two-by-two block to be clear.
 - The ox has to arrive head first, by a step forward or a turn, so it can't step back onto the
   festival. A turn may swing the head through the festival, but wins only if it ends there.
+
+## Shifting winds
+A town's wind is `steady` unless you ask for `shifting`, by `--wind` or as in
+`new 7 large shifting`. `new` keeps the kind until you name the other. A shifting wind changes once
+in a small town, and twice in a medium or large one, and the last wind stays for good. This is town
+124 (small, shifting):
+
+       v  v  v  v  v  v  v  v  v  v  v  v  v  v
+      ##########################################
+      ################## .  . ###### .  . ######
+      ###### .  .  .  .  .  . ::::::(<)(o) . ###
+      ###### .  . ######### . ######### .  . ###
+      ###### . ############ . ######### . OVN###
+      ######:::############ . ######### . ######
+      ######::: . ###OVN .  .  . ###### .  . ###
+      ######*** .  . ::::::::: .  .  .  .  . ###
+      ###### .  . ################## .  . ######
+      ##########################################
+    Wind: north now, east from move 6.
+
+Move 6 is the first to be rained on from the east. `ffwww` sits out the north wind under the eaves,
+and `bbr bbbbbr bbbbll ffff` then wins.
+
+- Turns and waits count as moves, and refused moves don't. `undo` and `restart` take the wind back.
+- "Now" is the wind that the next move will get, and the arrows and the panels show it too.
+- The forecast always matters: in the first wind alone, the quickest safe route would be longer or
+  impossible. `hint` and `solve` go by it. They may wait for the wind, but waiting too long can
+  lose.
+
+## How long it takes
+These are seconds, for towns 1 to 9,999 of each size and kind. Each town was asked for three hints:
+at the start, after some random moves, and after some from part way along the best route. The
+typical hint is the one at the start. Other positions may be slower than the worst that was found.
+
+| Town             | Typical start | Worst start | Typical hint | Worst hint |
+|------------------|--------------:|------------:|-------------:|-----------:|
+| small, steady    |        < 0.01 |        0.03 |       < 0.01 |        1.0 |
+| small, shifting  |          0.01 |         0.2 |       < 0.01 |        0.4 |
+| medium, steady   |        < 0.01 |         0.3 |       < 0.01 |        1.5 |
+| medium, shifting |          0.05 |         1.6 |       < 0.01 |        2.6 |
+| large, steady    |          0.01 |         0.7 |       < 0.01 |        2.9 |
+| large, shifting  |          0.09 |         2.3 |         0.01 |        4.8 |
+
+In large shifting towns, 99 in 100 starts and hints take under 0.8 s. The slowest hint, in town 4823
+after `wbrlfrwwff`, took 580 MB.
 
 ## What's proved
 **Moves.** A step moves the ox one square along its length, a turn faces it a quarter turn to that
@@ -42,6 +89,9 @@ winning move is a step forward or a turn.
 above. A panel that's sheltered, or turned from the wind, never gets wetter. The ox wins exactly
 when its head is on the festival and every panel is below 6.
 
+**The forecast.** Each move is rained on from the wind that the town's forecast gives for that
+move's number, whatever was done or taken back before. All that follows holds under the forecast.
+
 **Commands.** The ox is always just what the moves that still stand have made it, so a move that's
 refused or taken back leaves no mark. A line of moves stops only at one that's refused. `undo N`
 takes back exactly N moves, or none if fewer were made, and `restart` takes back all. `hint`,
@@ -53,12 +103,17 @@ more turns than the shortest way that was found, and is at most twice as long. I
 town, it would be longer or impossible without the ovens. In making a town, the search for a safe
 route gives up once it's past twice the shortest way.
 
+A steady town's wind never changes. A shifting town's changes once if it's small and otherwise
+twice, each time to another side. Each wind blows for at least three moves of the route behind
+`solve`, and in the first wind alone, every safe route would be longer than that one.
+
 **Hints.** Following the hints wins, from any position, and each move that they give brings the
 festival one nearer by a quickest safe route. A hint says to undo only when there's no way on. That
 undo is allowed, leads to a place that can be won from, and takes back no more than it must.
 
 **No crashes or hangs.** Making a town for any number, and working out the answer to any line, come
-to an end without a panic, provided that town 1 exists at each size. A test checks those three.
+to an end without a panic, provided that town 1 exists at each size, in each kind of wind. A test
+checks those six.
 
 ## Where the proofs stop
 - A number that runs out of layouts falls back on town 1, so it's proved to get a good town, but not
@@ -73,9 +128,11 @@ to an end without a panic, provided that town 1 exists at each size. A test chec
 - Which command a typed line stands for, which town `new` goes to, the command line, and reading and
   printing lines.
 - All that's printed. A second player in the tests, who knows only the help and the screen, checks
-  the map, every panel and the list of moves after each move. It also checks the two lengths in the
-  heading, and wins by typing what `solve` and the hints say.
+  the map, its arrows, the wind's line, every panel and the list of moves after each move. It also
+  checks the two lengths in the heading, and wins by typing what `solve` and the hints say.
+- That a shifting wind never goes back to a side that it has left, and has settled by move 15.
 - That a town has one festival and the right number of ovens, and is closed in by buildings.
 - That two towns, whose discarded layouts are costly to search in full, are made within 64 MB.
 
-slow/many_towns.sh, which `stet test` doesn't run, plays `solve`'s route in 200 towns of each size.
+slow/many_towns.sh, which `stet test` doesn't run, plays `solve`'s route in 200 towns of each size
+and kind.

@@ -142,6 +142,26 @@ test "town 1 is as README.md draws it" {
   ]
 }
 
+test "town 124 is as README.md draws it, and is won by sitting out the first wind" {
+  expect answer(["new 124 shifting"]).lines()[4..16] == [
+    "   v  v  v  v  v  v  v  v  v  v  v  v  v  v",
+    "  ##########################################",
+    "  ################## .  . ###### .  . ######",
+    "  ###### .  .  .  .  .  . ::::::(<)(o) . ###",
+    "  ###### .  . ######### . ######### .  . ###",
+    "  ###### . ############ . ######### . OVN###",
+    "  ######:::############ . ######### . ######",
+    "  ######::: . ###OVN .  .  . ###### .  . ###",
+    "  ######*** .  . ::::::::: .  .  .  .  . ###",
+    "  ###### .  . ################## .  . ######",
+    "  ##########################################",
+    "Wind: north now, east from move 6.",
+  ]
+
+  expect answer(["new 124 shifting", "ffwww", "bbr bbbbbr bbbbll ffff"])
+    .contains("Nobody could do it in fewer.")
+}
+
 test "the help, a large map and a ruin fit in 80 columns" {
   for line in answer([each("help", "new large", "new large shifting", "fffffffffff")]).lines() {
     expect line.size <= 80

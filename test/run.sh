@@ -39,3 +39,10 @@ done
 expect_text out 'The ox folds up'
 expect_text out 'Type undo 2.'
 expect_text out 'Took back 200,007 moves.'
+
+# In shifting town 124, the ox can wait for ever under the eaves. The last wind stays for good.
+{ printf ff; head -c 200000 /dev/zero | tr '\0' w; printf '\nhint\nbbrbbbbbrbbbbllffff\n'; } |
+  "$PROGRAM" 124 --wind shifting > out
+[ "$(grep -c 'The rain now drives in' out)" = 1 ]
+expect_text out 'The festival is 19 moves away.'
+expect_text out 'dances into the festival after 200021 moves.'
