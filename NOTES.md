@@ -1,9 +1,12 @@
 # Notes
 
 ## Open questions about the spec
-- **May the wind go back to a side that it has left?** The ticket says that it changes "each time to
-  a different side". Today a town's winds are all different, which meets either reading. Allowing
-  west, north and west again would give medium and large shifting numbers other towns.
+- **What should `wind SIDE` do when that wind makes no puzzle?** The ticket has it start afresh from
+  any side. But in some winds a town can't be won, as town 3 (small) from the south, and in others a
+  shortest route wins, as in town 5 (medium) from the north. Rules 4, 5 and 7 forbid those, so today
+  the command is refused there, says why, and changes nothing. In towns 1 to 1,000, that's 24% of
+  the other sides in small towns, 50% in medium ones and 45% in large ones. Keeping only towns that
+  work in all four winds would give numbers other towns, the ticket's 3 and 8 among them.
 
 ## Rules that must always hold
 1. A panel's dampness is a whole number that comes only from the rain and the drying that it has
@@ -19,8 +22,10 @@
 7. If I follow the hints, I win, whatever the wind does. They take back no more moves than they
    must.
 8. The ox only ever enters the festival head first.
-9. The forecast is always true. The wind on a move depends only on the town and that move's number,
-   whatever I did or took back before.
+9. The forecast is always true. The wind on a move depends only on the town, any side that I chose
+   with `wind`, and that move's number, whatever I did or took back before.
+10. `wind` never changes the streets, the eaves, the ovens, the festival or where the ox starts.
+11. The same town and side always give the same puzzle, whatever I played or chose before.
 
 ## Other rules that a player would notice
 - When several routes tie for the shortest, all of them ruin the ox. A route's length is its number
@@ -33,10 +38,12 @@
 - A line with a typing mistake is refused whole. A blocked move costs nothing, and drops the rest of
   its line, as a win or a ruin does.
 - Asking to undo more moves than were made changes nothing.
-- The best route always has more turns than the shortest one that was found, and is at most twice as
-  long. In a medium or large town, it would be longer or impossible without the ovens.
+- In a town's own wind, the best route always has more turns than the shortest one that was found,
+  and is at most twice as long. In a medium or large town, it would be longer or impossible without
+  the ovens. A side that's chosen with `wind` needn't meet these, so its best route may be very long.
 - A shifting town meets those rules under its forecast. Each of its winds blows for at least three
   moves of the best route, which would be longer or impossible if the first wind blew throughout.
+- A shifting wind never goes back to a side that it has left.
 - The wind's last change comes by move 15, since later ones make towns and hints slower. A shifting
   town's streets would also make a good steady town in its last wind, but they aren't those of the
   steady town with the same number.
@@ -44,6 +51,7 @@
 - A number for which 10,000 layouts are all turned down gets town 1 of that size and kind of wind,
   without a word. None is known.
 - A hint may take a few seconds, because it rules out routes of every length before it says to undo.
+  So may `wind`, before it says that no route is safe.
 - The wind's line, the map's arrows and the panels show the wind that the next move will get. After
   a win or a ruin, they show the last move's, and the line still lists the changes after that move.
 - The list of moves announces a new wind just before its first move, and not if that move is
