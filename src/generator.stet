@@ -122,6 +122,7 @@ spec fn is_worth_playing(puzzle: Puzzle, scale: Scale) -> Bool {
   (best, shortest) = (puzzle.best, puzzle.shortest)
   best_turns = best.count_of(:left) + best.count_of(:right)
   best_turns > shortest.count_of(:left) + shortest.count_of(:right)
+    and best.size <= 2 * shortest.size
     and (scale is :small or every route: Route {
       if solver.wins(without_ovens(puzzle.town), Ox { pose: puzzle.start }, route.moves) {
         route.moves.size > best.size

@@ -1,10 +1,10 @@
-// A town that's worth playing. The only way to make one is `Puzzle.of`, so its rules hold for every
-// town that the game offers.
+// A town that's worth playing. Only this module can make one, so its rules hold for every town that
+// the game offers, in every wind.
 import ./moves { Move, Pose }
 import ./ox { Ox }
 import ./routes
 import ./solver
-import ./town { Town }
+import ./town { Direction, Town }
 
 pub type Puzzle {
   pub readonly town: Town,
@@ -26,13 +26,13 @@ pub type Puzzle {
     if routes.arrives(@town, @start, route) { route.size >= @shortest.size }
   }
 
-  // It isn't a slog. A few towns can be won only by a hundred moves of shuttling between ovens.
-  claim @best.size <= 2 * @shortest.size
-
 // Returns none unless every shortest route ruins the ox, and some route that's at most twice as
 // long is safe.
 pub fn Puzzle.of(town: Town, start: Pose) -> Puzzle? {
   claim if result is some(puzzle) { puzzle.town == town and puzzle.start == start }
+
+  // It isn't a slog. A few towns can be won only by a hundred moves of shuttling between ovens.
+  claim if result is some(puzzle) { puzzle.best.size <= 2 * puzzle.shortest.size }
 
   // No good town is turned down.
   claim (result is not none)
@@ -46,6 +46,19 @@ pub fn Puzzle.of(town: Town, start: Pose) -> Puzzle? {
   best = try solver.best_route(town, Ox { pose: start }, max_moves: 2 * shortest.size)
   if best.size <= shortest.size { return none }
   Puzzle { town, start, shortest, best }
+}
+
+// Why a town can't be played in a wind that the player chose.
+pub type WindRefusal = has_forecast | no_safe_route | shortest_is_safe
+
+// The same streets in a steady wind from this side. The player asked for that wind, so a safe route
+// of any length will do.
+pub fn Puzzle.in_wind(self, side: Direction) -> Puzzle {
+  if not @town.shifts.is_empty() { fail WindRefusal.has_forecast }
+  town = Town { ..@town, first_wind: side }
+  best = solver.best_route(town, Ox { pose: @start }) else fail WindRefusal.no_safe_route
+  if best.size <= @shortest.size { fail WindRefusal.shortest_is_safe }
+  Puzzle { town, start: @start, shortest: @shortest, best }
 }
 
 // There's a route that wins, and there's a way to the festival that's shorter than any that does.

@@ -1,4 +1,5 @@
-import ./pictures { drawn_town }
+import ./generator
+import ./pictures { bakery_street, drawn_town, gusty_street }
 
 const start = Pose { x: 0, y: 1, facing: :east }
 
@@ -39,4 +40,48 @@ test "a town is refused if the only way to the festival is to back in" {
 test "a town is refused if the ox starts in a wall, or with its hind end on the festival" {
   expect Puzzle.of(drawn_town("#######O###### #.....===....*"), start) is none
   expect Puzzle.of(drawn_town("#######O###### *.....===....*"), start) is none
+}
+
+test "another wind keeps the streets and the start, and has its own best route" {
+  own = generator.generate(3, :small)
+  puzzle = own.in_wind(:north)
+  expect puzzle.town == Town { rows: own.town.rows, first_wind: :north }
+  expect puzzle.start == own.start and puzzle.shortest == own.shortest
+  expect own.best.size == 17 and puzzle.best.size == 20
+}
+
+test "a wind is refused under a forecast, or if no route is safe in it" {
+  expect gusty_street().in_wind(each(Direction.all)) fails :has_forecast
+
+  // The oven is on the north side, and the street is too narrow to turn in.
+  expect bakery_street().in_wind(:south) fails :no_safe_route
+}
+
+test "a wind is refused if a shortest route is safe in it" {
+  expect generator.generate(5, :medium).in_wind(:north) fails :shortest_is_safe
+}
+
+test "a wind is allowed though its best route is too long for a new town" {
+  puzzle = generator.generate(623, :small).in_wind(:north)
+  expect puzzle.shortest.size == 18 and puzzle.best.size == 63
+  expect Puzzle.of(puzzle.town, puzzle.start) is none
+}
+
+fn if_allowed(puzzle: Puzzle, side: Direction) -> Puzzle? {
+  puzzle.in_wind(side) catch _ { none }
+}
+
+test "a side gives the same puzzle after any other, and the town's own gives the first" (
+  number: Int,
+  earlier: List<Direction>,
+  side: Direction,
+) {
+  own = generator.generate(number, :small)
+  var puzzle = own
+  for wind in earlier {
+    if if_allowed(puzzle, wind) is some(next) { puzzle = next }
+  }
+
+  expect if_allowed(puzzle, side) == if_allowed(own, side)
+  expect puzzle.in_wind(own.town.first_wind) == own
 }
