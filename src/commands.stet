@@ -2,6 +2,7 @@
 import ./forecasts { WindKind }
 import ./layout { Scale }
 import ./moves { Move }
+import ./town { Direction }
 
 pub type Command =
   | walk(List<Move>)
@@ -10,6 +11,7 @@ pub type Command =
   | hint
   | solve
   | look
+  | change_wind(Direction)
   | new_town(NewTown)
   | help
   | quit
@@ -21,6 +23,7 @@ pub table Mistake | advice: Str {
   unknown         | "I didn't follow that. Type moves such as ffrfl, or help."
   counted_move    | "To repeat a move, repeat its letter, as in fff."
   bad_undo        | "Type undo, or say how many moves, as in undo 3."
+  bad_wind        | "Type wind and one side, as in wind north. The others are east, south and west."
   bad_new_town    | "Type new, with a number, size or wind if you like, as in new 12 large shifting."
 }
 
@@ -52,6 +55,7 @@ pub fn parse(line: Str) -> Command {
     ["restart"] => :restart
     ["hint"] => :hint
     ["solve"] => :solve
+    ["wind", ..] => :change_wind(parse_side(words[1..]))
     ["new", ..] => :new_town(parse_new_town(words[1..]))
     ["help" | "h" | "?"] => :help
     ["quit" | "q" | "exit"] => :quit
@@ -62,6 +66,11 @@ pub fn parse(line: Str) -> Command {
 fn parse_count(word: Str) -> Size {
   if word.to_int() is some(number) and Size.of(number) is some(count) and count > 0 { return count }
   fail Mistake.bad_undo
+}
+
+fn parse_side(words: [Str]) -> Direction {
+  [word] = words else fail Mistake.bad_wind
+  Direction.from_name(word) else fail Mistake.bad_wind
 }
 
 fn parse_new_town(words: [Str]) -> NewTown {

@@ -19,6 +19,15 @@ test "the other commands" {
     == :new_town(NewTown { number: 7, scale: :large, wind: :shifting })
 }
 
+test "wind takes exactly one side, in either case" {
+  side = each(Direction.all)
+  expect parse("wind {side.name}") == :change_wind(side)
+  expect parse("WIND North") == :change_wind(:north)
+  expect parse(
+    each("wind", "wind up", "wind n", "wind shifting", "wind north east", "wind north north")
+  ) fails :bad_wind
+}
+
 test "one mistake refuses the whole line" {
   expect parse(each("ffx", "ff quit", "hint f", "fé", "forwards")) fails :unknown
   expect parse(each("f3", "forward 3")) fails :counted_move

@@ -62,3 +62,12 @@ test "two winds, or an unknown one, are refused" with scenarios {
     expect refused.stderr == "paper-ox: --wind has to be one of steady, shifting (see --help)\n"
   })
 }
+
+test "wind without exactly one side is refused with advice, and changes nothing" with scenarios {
+  with_game(() => {
+    advice = "Type wind and one side, as in wind north. The others are east, south and west.\n"
+    game = run_command("3", input: "lfff\nwind\nwind up\nwind shifting\nwind north east\nmap\n")
+    expect game.stdout.count(advice) == 4
+    expect game.stdout.replace(advice, "") == run_command("3", input: "lfff\nmap\n").stdout
+  })
+}

@@ -5,7 +5,8 @@ import ./generator
 import ./layout { Scale }
 import ./moves { Move }
 import ./ox { Panel, oven_drying, soaked }
-import ./town { Square }
+import ./puzzle { WindRefusal }
+import ./town { Direction, Square }
 import ./view
 import ./walk { Hint, Refusal, Walk }
 
@@ -33,11 +34,9 @@ pub fn Session.respond(edit self, command: Command) -> List<Text> {
   claim terminates
   claim never panics except [generator.spare]
   claim obeys(command, old @walk, @walk)
+  claim if command is not :new_town(_) | :change_wind(_) { @walk.puzzle == (old @walk).puzzle }
   claim if command is not :new_town(_) {
-    @walk.puzzle == (old @walk).puzzle
-      and @number == old @number
-      and @scale == old @scale
-      and @wind == old @wind
+    @number == old @number and @scale == old @scale and @wind == old @wind
   }
 
   match command {
@@ -47,6 +46,7 @@ pub fn Session.respond(edit self, command: Command) -> List<Text> {
     :hint => [@hint()]
     :solve => ["From the start, a quickest safe route is {commands.spell(@walk.puzzle.best)}."]
     :look => @scene()
+    :change_wind(side) => @change_wind(side)
     :new_town(wanted) => @move_to(wanted)
     :help => help
     :quit => ["Good night."]
@@ -64,6 +64,7 @@ spec fn obeys(command: Command, before: Walk, after: Walk) -> Bool {
       after == before
     }
     :restart | :new_town(_) => after.route.is_empty()
+    :change_wind(_) => after.route.is_empty() or after == before
     :hint | :solve | :look | :help | :quit => after == before
   }
 }
@@ -145,6 +146,21 @@ fn Session.hint(self) -> Text {
   }
 }
 
+fn Session.change_wind(edit self, side: Direction) -> List<Text> {
+  puzzle = @walk.puzzle.in_wind(side) catch refusal { return [explain_wind(refusal, side)] }
+  @walk = Walk(puzzle)
+  @introduce_town()
+}
+
+fn explain_wind(refusal: WindRefusal, side: Direction) -> Text {
+  match refusal {
+    :has_forecast => "This town's wind shifts as its forecast says, so you can't choose it."
+    :no_safe_route => "With rain from the {side.name}, no route is safe here. Nothing has changed."
+    :shortest_is_safe =>
+      "With rain from the {side.name}, a shortest way would win. Nothing has changed."
+  }
+}
+
 fn Session.move_to(edit self, wanted: NewTown) -> List<Text> {
   following = @number.checked_add(1) else 1  // After the last town, it starts again.
   self = Session(wanted.number else following, wanted.scale else @scale, wanted.wind else @wind)
@@ -222,6 +238,10 @@ const help: List<Text> = [
   "waits count as moves, and undo takes the wind back. It can pay to wait under the",
   "eaves for a better wind, but waiting too long can lose the game.",
   "",
+  "In a steady town, wind north starts afresh with the rain from the north. A side",
+  "is refused if no route would be safe, or if a shortest way would win. Undo and",
+  "restart keep the side that you chose, and new forgets it.",
+  "",
   "  {view.legend}",
   "",
   "  undo [N]             take back a move, or N of them",
@@ -229,6 +249,7 @@ const help: List<Text> = [
   "  hint                 suggest the next move",
   "  solve                give away a whole route",
   "  map                  show the town and the panels again",
+  "  wind SIDE            start afresh in a north, east, south or west wind",
   "  new [NUMBER] [SIZE] [WIND]",
   "                       go to another town: small, medium or large,",
   "                       with a steady or a shifting wind",
