@@ -256,10 +256,8 @@ test "the forecast comes true, whatever is typed or taken back" (number: u8, pic
   }
 }
 
-test "the route that's given away wins, and the heading's numbers are right" {
-  set_time_limit(120s)
-  var session = Session(each(1..=8), each(Scale.all), each(WindKind.all))
-  welcome = session.welcome()
+// Checks a town's introduction, and then plays the route that `solve` gives.
+fn expect_solve_to_win(edit session: Session, welcome: [Text]) {
   var model = read_screen(welcome)
   expect_wind_shown(welcome, model)
   shortest = fewest_moves(model)
@@ -272,6 +270,57 @@ test "the route that's given away wins, and the heading's numbers are right" {
 
   for key in keys.bytes { play_both(edit session, edit model, key) }
   expect model.is_at_festival() and not model.panels.has(6)
+}
+
+test "the route that's given away wins, and the heading's numbers are right" {
+  set_time_limit(120s)
+  var session = Session(each(1..=8), each(Scale.all), each(WindKind.all))
+  welcome = session.welcome()
+  expect_solve_to_win(edit session, welcome)
+}
+
+// The fewest moves that win in this wind, by trying every place and dampness that can be reached.
+fn fewest_safe_moves(start: Model, upwind: Point) -> Int? {
+  var model = Model { ..start, upwind }, moves = 0
+  var states: List<(Point, Point, List<Int>)> = [(start.head, start.hind, start.panels)]
+  var seen = Set.of(states)
+  while not states.is_empty() {
+    moves += 1
+    for state in replace(edit states, []) {
+      for key in "fblrw".bytes {
+        (model.head, model.hind, model.panels) = state
+        if not model.play(key) or model.panels.has(6) { continue }
+        if model.is_at_festival() { return moves }
+        next = (model.head, model.hind, model.panels)
+        if seen.has(next) { continue }
+        seen.add(next)
+        states.push(next)
+      }
+    }
+  }
+
+  none
+}
+
+// Towns 1 to 18 have sides of all three kinds: allowed, unwinnable and too easy.
+test "a side is allowed just when it makes a puzzle, and the screen then goes by it" {
+  set_time_limit(120s)
+  var session = Session(each(1..=18), :small)
+  first = read_screen(session.welcome())
+  for (name, upwind) in compass {
+    before = say(edit session, "map")
+    lines = say(edit session, "wind {name}")
+    safe = fewest_safe_moves(first, upwind)
+    if safe is some(moves) and moves > fewest_moves(first) {
+      expect read_screen(lines) == Model { ..first, upwind }
+      expect lines[1].ends_with("A safe one takes {moves}.")
+      expect_solve_to_win(edit session, lines)
+    } else {
+      why = if safe is none { "no route is safe here" } else { "a shortest way would win" }
+      expect lines == ["With rain from the {name}, {why}. Nothing has changed."]
+      expect say(edit session, "map") == before
+    }
+  }
 }
 
 // Makes the blunders, and then types what each hint says to.

@@ -32,6 +32,32 @@ for size in small medium large; do
   play_towns "$size" shifting "${LAST_TOWN:-20}"
 done
 
+# Each side is either refused, or won by the route that's given away in the announced number of moves.
+play_sides() {
+  for town in $(seq 1 "$2"); do
+    for side in north east south west; do
+      printf 'wind %s\nsolve\n' "$side" | "$PROGRAM" "$town" --size "$1" > out
+      if grep -q "^With rain from the $side, .* Nothing has changed" out; then continue; fi
+      route=$(sed -n 's/.* route is \(.*\)\.$/\1/p' out)
+      printf 'wind %s\n%s\n' "$side" "$route" | "$PROGRAM" "$town" --size "$1" > out
+      expect_text out "Town $town ($1). The rain drives in from the $side."
+      expect_text out "A safe one takes ${#route}."
+      expect_text out "dances into the festival after ${#route} moves."
+      expect_text out 'Nobody could do it in fewer.'
+    done
+  done
+}
+
+for size in small medium large; do
+  play_sides "$size" "${LAST_TOWN:-20}"
+done
+
+# A side is allowed however long its best route is, so ruling one out takes a full search.
+echo 'wind south' | "$PROGRAM" 57 --size large > out
+expect_text out 'The shortest way takes 34 moves, and ruins the ox. A safe one takes 95.'
+echo 'wind west' | "$PROGRAM" 434 --size large > out
+expect_text out 'With rain from the west, no route is safe here.'
+
 # In town 1, the ox can wait for ever after two steps back. After 200,000 moves, a hint still finds
 # the fatal one.
 { printf bb; head -c 200000 /dev/zero | tr '\0' w; printf '\nffwwwwww\nhint\nrestart\n'; } |
