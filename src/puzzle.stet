@@ -1,6 +1,6 @@
 // A town that's worth playing. Only this module can make one, so its rules hold for every town that
 // the game offers, in every wind.
-import ./moves { Move, Pose }
+import ./moves { Move, Pose, Route }
 import ./ox { Ox }
 import ./routes
 import ./solver
@@ -54,11 +54,68 @@ pub type WindRefusal = has_forecast | no_safe_route | shortest_is_safe
 // The same streets in a steady wind from this side. The player asked for that wind, so a safe route
 // of any length will do.
 pub fn Puzzle.in_wind(self, side: Direction) -> Puzzle {
+  claim terminates
+  claim never panics
+  claim succeeds == @can_be_played_in(side)
+  claim if succeeds { result.is_in_wind(self, side) }
+
+  // The side that the wind is already on is always allowed.
+  claim if @town.shifts.is_empty() and side == @town.first_wind {
+    succeeds and result.best.size == @best.size
+  }
+
+  // The reason for a refusal is true.
+  claim (fails :has_forecast) == not @town.shifts.is_empty()
+  claim if @town.shifts.is_empty() {
+    (fails :no_safe_route)
+      == not solver.can_win(Town { rows: @town.rows, first_wind: side }, Ox { pose: @start })
+  }
+
   if not @town.shifts.is_empty() { fail WindRefusal.has_forecast }
   town = Town { ..@town, first_wind: side }
+  prove every route: List<Move> {
+    routes.walked(town, @start, route) == routes.walked(@town, @start, route)
+  } by {
+    routes.wind_is_ignored(town, @town, @start, route)
+  }
+
+  prove every route: List<Move> {
+    if solver.wins(town, Ox { pose: @start }, route) { solver.can_win(town, Ox { pose: @start }) }
+  } by {
+    solver.shows_it_can_win(town, Ox { pose: @start }, Route { moves: route })
+  }
+
   best = solver.best_route(town, Ox { pose: @start }) else fail WindRefusal.no_safe_route
   if best.size <= @shortest.size { fail WindRefusal.shortest_is_safe }
+  prove routes.arrives(town, @start, @shortest)
+  prove every route: List<Move> {
+    if solver.wins(town, Ox { pose: @start }, route) { route.size >= best.size }
+  }
+
   Puzzle { town, start: @start, shortest: @shortest, best }
+}
+
+// The town is steady, and in this wind it can be won, but not by a shortest route.
+pub spec fn Puzzle.can_be_played_in(self, side: Direction) -> Bool {
+  @town.shifts.is_empty() and needs_a_detour(Town { rows: @town.rows, first_wind: side }, @start)
+}
+
+// Every square and the start are as in `other`, and the wind blows from this side throughout.
+pub spec fn Puzzle.is_in_wind(self, other: Puzzle, side: Direction) -> Bool {
+  @town == Town { rows: other.town.rows, first_wind: side, shifts: [] } and @start == other.start
+}
+
+// "The same town and side always give the same puzzle", whichever side was chosen before.
+// The game never runs this: it's here for its claim.
+pub fn earlier_side_is_forgotten(own: Puzzle, earlier: Direction, side: Direction) -> Bool {
+  claim result
+
+  chosen = own.in_wind(earlier) catch _ { return true }
+  if_allowed(chosen, side) == if_allowed(own, side)
+}
+
+fn if_allowed(puzzle: Puzzle, side: Direction) -> Puzzle? {
+  puzzle.in_wind(side) catch _ { none }
 }
 
 // There's a route that wins, and there's a way to the festival that's shorter than any that does.

@@ -67,10 +67,6 @@ test "a wind is allowed though its best route is too long for a new town" {
   expect Puzzle.of(puzzle.town, puzzle.start) is none
 }
 
-fn if_allowed(puzzle: Puzzle, side: Direction) -> Puzzle? {
-  puzzle.in_wind(side) catch _ { none }
-}
-
 test "a side gives the same puzzle after any other, and the town's own gives the first" (
   number: Int,
   earlier: List<Direction>,

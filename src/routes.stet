@@ -13,6 +13,14 @@ pub spec fn arrives(town: Town, start: Pose, route: [Move]) -> Bool {
   walked(town, start, route) is some(pose) and pose.has_arrived(town)
 }
 
+// Where a route goes depends only on the streets.
+pub proof fn wind_is_ignored(one: Town, other: Town, start: Pose, route: [Move]) {
+  require one.rows == other.rows
+  claim walked(one, start, route) == walked(other, start, route)
+
+  if route.size > 0 { wind_is_ignored(one, other, start, route[..route.size - 1]) }
+}
+
 // A pose that the search has reached, and the route that first reached it.
 data Visit { pose: Pose, route: List<Move> }
 

@@ -53,7 +53,7 @@ pub fn Session.respond(edit self, command: Command) -> List<Text> {
   }
 }
 
-// What each command does to the moves that stand.
+// What each command does to the walk.
 spec fn obeys(command: Command, before: Walk, after: Walk) -> Bool {
   made = before.route.size
   match command {
@@ -64,7 +64,11 @@ spec fn obeys(command: Command, before: Walk, after: Walk) -> Bool {
       after == before
     }
     :restart | :new_town(_) => after.route.is_empty()
-    :change_wind(_) => after.route.is_empty() or after == before
+    :change_wind(side) => if before.puzzle.can_be_played_in(side) {
+      after.route.is_empty() and after.puzzle.is_in_wind(before.puzzle, side)
+    } else {
+      after == before
+    }
     :hint | :solve | :look | :help | :quit => after == before
   }
 }
