@@ -4,9 +4,10 @@
 - **What should `wind SIDE` do when that wind makes no puzzle?** The ticket has it start afresh from
   any side. But in some winds a town can't be won, as town 3 (small) from the south, and in others a
   shortest route wins, as in town 5 (medium) from the north. Rules 4, 5 and 7 forbid those, so today
-  the command is refused there, says why, and changes nothing. In towns 1 to 1,000, that's 24% of
-  the other sides in small towns, 50% in medium ones and 45% in large ones. Keeping only towns that
-  work in all four winds would give numbers other towns, the ticket's 3 and 8 among them.
+  the command is refused there, says why, and changes nothing. In towns 1 to 9,999, that's 24% of
+  the other sides in small towns, 51% in medium ones and 44% in large ones, and 11%, 26% and 22% of
+  those towns allow no other side. Keeping only towns that work in all four winds would give numbers
+  other towns, the ticket's 3 and 8 among them.
 
 ## Rules that must always hold
 1. A panel's dampness is a whole number that comes only from the rain and the drying that it has
@@ -40,7 +41,8 @@
 - Asking to undo more moves than were made changes nothing.
 - In a town's own wind, the best route always has more turns than the shortest one that was found,
   and is at most twice as long. In a medium or large town, it would be longer or impossible without
-  the ovens. A side that's chosen with `wind` needn't meet these, so its best route may be very long.
+  the ovens. A side that's chosen with `wind` needn't meet these, so its best route may be long:
+  339 moves against a shortest way of 31, in town 8958 (large) from the north.
 - A shifting town meets those rules under its forecast. Each of its winds blows for at least three
   moves of the best route, which would be longer or impossible if the first wind blew throughout.
 - A shifting wind never goes back to a side that it has left.

@@ -23,7 +23,7 @@ This is town 1, with the rain driving in from the west:
 
 Type `f` or `b` to step forward or back, `l` or `r` to turn, and `w` to wait, as many to a line as
 you like. `bbbbl bbbbb llffff` wins this one. The other commands are `undo`, `restart`, `hint`,
-`solve`, `map`, `new`, `help` and `quit`.
+`solve`, `map`, `wind`, `new`, `help` and `quit`.
 
 - The ox has six panels: a face, two shoulders, two haunches and a tail.
 - After each move, a panel that faces the wind gains 1, unless its half of the ox is under eaves.
@@ -32,6 +32,19 @@ you like. `bbbbl bbbbb llffff` wins this one. The other commands are `undo`, `re
 - A turn swings the head around the hind end, and needs the whole two-by-two block to be clear.
 - The ox has to arrive head first, by a step forward or a turn, so it can't step back onto the
   festival. A turn may swing the head through the festival, but wins only if it ends there.
+
+## The same streets in another wind
+`wind north`, `wind east`, `wind south` or `wind west` starts the town afresh, with a steady wind
+from that side. You can type it at any point, also after a win or a ruin. Town 3 (small) takes 17
+moves in its own east wind, and 20 after `wind north`.
+
+- The streets and the start stay as they are. The ox is dry, and has no moves to undo.
+- `hint` and `solve` go by the new wind. `undo` and `restart` keep it, and `new` forgets it. Naming
+  the town's own side gives the town as you first got it.
+- Not every wind makes a puzzle. A side is refused if no route would be safe, as in town 3 from the
+  south, or if a shortest way would win. Some towns allow only their own.
+- A shifting town has its forecast, so it refuses every side. A refusal says why, and changes
+  nothing.
 
 ## Shifting winds
 A town's wind is `steady` unless you ask for `shifting`, by `--wind` or as in
@@ -78,6 +91,10 @@ typical hint is the one at the start. Other positions may be slower than the wor
 In large shifting towns, 99 in 100 starts and hints take under 0.8 s. The slowest hint, in town 4823
 after `wbrlfrwwff`, took 580 MB.
 
+`wind` was timed from every other side of those steady towns. In large ones, 99 in 100 take about
+0.1 s or less. The worst at any size took 1.8 s, and `wind north` in town 3686 (large) took 770 MB.
+The slowest of 2,300 hints in chosen winds took 3.7 s.
+
 ## What's proved
 **Moves.** A step moves the ox one square along its length, a turn faces it a quarter turn to that
 side with its hind end where it was, and a wait leaves it in place. It never stands in a house or an
@@ -90,7 +107,8 @@ above. A panel that's sheltered, or turned from the wind, never gets wetter. The
 when its head is on the festival and every panel is below 6.
 
 **The forecast.** Each move is rained on from the wind that the town's forecast gives for that
-move's number, whatever was done or taken back before. All that follows holds under the forecast.
+move's number, or from the side that was chosen, whatever was done or taken back before. All that
+follows holds in those winds.
 
 **Commands.** The ox is always just what the moves that still stand have made it, so a move that's
 refused or taken back leaves no mark. A line of moves stops only at one that's refused. `undo N`
@@ -98,14 +116,20 @@ takes back exactly N moves, or none if fewer were made, and `restart` takes back
 `solve`, `map` and `help` change nothing.
 
 **Towns.** The shortest way reaches the festival, no way is shorter, and every way of that length
-ruins the ox. The route behind `solve` wins when it's played, and no safe route is shorter. It has
-more turns than the shortest way that was found, and is at most twice as long. In a medium or large
-town, it would be longer or impossible without the ovens. In making a town, the search for a safe
-route gives up once it's past twice the shortest way.
+ruins the ox. The route behind `solve` wins when it's played, and no safe route is shorter.
 
-A steady town's wind never changes. A shifting town's changes once if it's small and otherwise
-twice, each time to another side. Each wind blows for at least three moves of the route behind
-`solve`, and in the first wind alone, every safe route would be longer than that one.
+In a town's own wind, that route has more turns than the shortest way that was found, and is at most
+twice as long. In a medium or large town, it would be longer or impossible without the ovens. In
+making a town, the search for a safe route gives up once it's past twice the shortest way.
+
+A steady town's wind never changes during a walk. A shifting town's changes once if it's small and
+otherwise twice, each time to another side. Each wind blows for at least three moves of the route
+behind `solve`, and in the first wind alone, every safe route would be longer than that one.
+
+**Choosing a wind.** `wind` is allowed exactly when the town is steady and can be won from that
+side, but not by a shortest route. So the side that the wind is on is always allowed. The walk then
+starts afresh in that wind, with every square, the start, the number and the size as they were.
+Otherwise nothing changes. A side gives the same puzzle whatever was played or chosen before.
 
 **Hints.** Following the hints wins, from any position, and each move that they give brings the
 festival one nearer by a quickest safe route. A hint says to undo only when there's no way on. That
@@ -120,7 +144,7 @@ checks those six.
   one of its own. That numbers do get their own, and keep them from one version to the next, is only
   tested.
 - They set no limit on time or memory. The searches end because they never visit the same state
-  twice, and a hint's search has no limit on the length of a route.
+  twice, and those for `hint` and `wind` have no limit on the length of a route.
 - They're about the moves and numbers behind the screen, and not its text. They take it as given
   which way each compass point lies on the map.
 
@@ -129,10 +153,13 @@ checks those six.
   printing lines.
 - All that's printed. A second player in the tests, who knows only the help and the screen, checks
   the map, its arrows, the wind's line, every panel and the list of moves after each move. It also
-  checks the two lengths in the heading, and wins by typing what `solve` and the hints say.
+  checks the two lengths in the heading, and wins by typing what `solve` and the hints say. By a
+  search of its own, it checks which sides `wind` allows, and the reason that's given for the rest.
+- That `new` forgets a chosen wind, and that after naming a town's own side, `solve` gives the very
+  route that it first did.
 - That a shifting wind never goes back to a side that it has left, and has settled by move 15.
 - That a town has one festival and the right number of ovens, and is closed in by buildings.
 - That two towns, whose discarded layouts are costly to search in full, are made within 64 MB.
 
 slow/many_towns.sh, which `stet test` doesn't run, plays `solve`'s route in 200 towns of each size
-and kind.
+and kind, and in every side that the steady ones allow.
