@@ -98,53 +98,58 @@ The slowest of 2,300 hints in chosen winds took 3.7 s.
 ## What's proved
 **Moves.** A step moves the ox one square along its length, a turn faces it a quarter turn to that
 side with its hind end where it was, and a wait leaves it in place. It never stands in a house or an
-oven, and it can turn exactly when the block is clear. A step is refused only for a house, an oven
-or backing into the festival, until the walk is over. The hind end is never on the festival, and a
-winning move is a step forward or a turn.
+oven. Until it has won or been ruined, it can turn exactly when the two-by-two block is clear, and a
+step is refused only for a house, an oven or backing into the festival. The hind end is never on the
+festival, and a winning move is a step forward or a turn.
 
 **Panels.** The ox starts dry, and each move changes each panel by just the rain and the drying
 above. A panel that's sheltered, or turned from the wind, never gets wetter. The ox wins exactly
 when its head is on the festival and every panel is below 6.
 
 **The forecast.** Each move is rained on from the wind that the town's forecast gives for that
-move's number, or from the side that was chosen, whatever was done or taken back before. All that
-follows holds in those winds.
+move's number, or from the side that was chosen, whatever was done or taken back before.
 
 **Commands.** The ox is always just what the moves that still stand have made it, so a move that's
 refused or taken back leaves no mark. A line of moves stops only at one that's refused. `undo N`
 takes back exactly N moves, or none if fewer were made, and `restart` takes back all. `hint`,
 `solve`, `map` and `help` change nothing.
 
-**Towns.** The shortest way reaches the festival, no way is shorter, and every way of that length
-ruins the ox. The route behind `solve` wins when it's played, and no safe route is shorter.
+**Towns, in any wind.** The shortest way reaches the festival, no way is shorter, and every way of
+that length ruins the ox. Length counts turns and waits, so the same way with waits added is a
+longer one, and may win. The route behind `solve` wins when it's played, and no safe route is
+shorter.
 
-In a town's own wind, that route has more turns than the shortest way that was found, and is at most
-twice as long. In a medium or large town, it would be longer or impossible without the ovens. In
-making a town, the search for a safe route gives up once it's past twice the shortest way.
+**Towns, as you first get them.** These rules needn't hold after you choose a side with `wind`.
+- The route behind `solve` has more turns than the shortest way that the game found. It's at most
+  twice as long as that way, and the game looks no further when it makes a town.
+- In a medium or large town, the ovens matter: without them, a safe route would be longer or
+  impossible.
 
-A steady town's wind never changes during a walk. A shifting town's changes once if it's small and
-otherwise twice, each time to another side. Each wind blows for at least three moves of the route
-behind `solve`, and in the first wind alone, every safe route would be longer than that one.
+**Steady and shifting winds.** A steady town's wind never changes during a walk. A shifting town's
+changes once if the town is small and otherwise twice, each time to another side. Each wind blows
+for at least three moves of the route behind `solve`. If the first wind blew throughout, a safe
+route would be longer or impossible.
 
-**Choosing a wind.** `wind` is allowed exactly when the town is steady and can be won from that
-side, but not by a shortest route. So the side that the wind is on is always allowed. The walk then
-starts afresh in that wind, with every square, the start, the number and the size as they were.
-Otherwise nothing changes. A side gives the same puzzle whatever was played or chosen before.
+**Choosing a wind.** A shifting town refuses every side. A steady town allows a side exactly when it
+can be won in that wind, but not by a shortest way, so it always allows the side that its wind is
+on. An allowed side starts the walk afresh in that wind, and every square, the start, the number and
+the size stay as they were. A refused side changes nothing. A side gives the same puzzle whatever
+was played or chosen before.
 
-**Hints.** Following the hints wins, from any position, and each move that they give brings the
-festival one nearer by a quickest safe route. A hint says to undo only when there's no way on. That
-undo is allowed, leads to a place that can be won from, and takes back no more than it must.
+**Hints.** Following the hints wins, from any position and in any wind. Each move that they give is
+the next of a quickest safe route. A hint says to undo only when there's no safe way on. That undo
+is allowed, leads to a place that can be won from, and takes back no more than it must.
 
-**No crashes or hangs.** Making a town for any number, and working out the answer to any line, come
-to an end without a panic, provided that town 1 exists at each size, in each kind of wind. A test
-checks those six.
+**No crashes or endless searches.** Given enough memory, the game always finishes making a town, and
+working out the answer to a line, without crashing. This rests on town 1 existing at each size and
+in each kind of wind, and a test checks those six.
 
 ## Where the proofs stop
-- A number that runs out of layouts falls back on town 1, so it's proved to get a good town, but not
-  one of its own. That numbers do get their own, and keep them from one version to the next, is only
-  tested.
-- They set no limit on time or memory. The searches end because they never visit the same state
-  twice, and those for `hint` and `wind` have no limit on the length of a route.
+- If the game finds no good town for a number, it gives town 1 instead. So every number is proved to
+  get a good town, but not one of its own. That numbers do get their own, and keep them from one
+  version to the next, is only tested.
+- They set no limit on time or memory. `hint` and `wind` consider routes of every length, which can
+  take seconds and hundreds of megabytes.
 - They're about the moves and numbers behind the screen, and not its text. They take it as given
   which way each compass point lies on the map.
 
