@@ -36,3 +36,30 @@ README.md or NOTES.md names each of these gaps, so I don't count them as bugs.
    I found nothing larger. A machine without that much to spare would lose the walk in progress.
 5. **A chosen side can be far too long to solve by hand.** After `wind north` in town 8958 (large),
    the quickest safe route takes 339 moves. The heading does say so.
+
+## 2027-01-07, at 6893e4c
+**No bug found.** This looked where the review above didn't.
+
+### What I tried
+- Play on a pseudo-terminal: erasing, arrow keys, non-ASCII text, Ctrl-D in mid-line, Ctrl-C when
+  idle and during a hint, a hang-up, a resize, stopping and continuing, and two idle minutes.
+- About 30 command lines, with negative, huge and malformed numbers, and repeated or misspelled
+  options. A folder or a non-blocking pipe as input, and a full or closed output.
+- Towns 1 to 300 of each size, built at three earlier commits (c3122e2, f4ff183 and c08a385, the
+  last with shifting towns too). Every opening screen and `solve` route is the same today.
+- 1,800 small and medium towns of both kinds, numbered around 0, 2^32, 2^62 and -2^63. No two have
+  the same map. `new` after the last number gives town 1.
+- README.md's two maps, and its routes for them. A sitting of 1,500 `new`s, each followed by `wind`,
+  moves and a hint, stayed at 68 MB.
+- Four hints in each of large shifting towns 1 to 9,999, after walks that wander and wait. Then a
+  search for slower hints in about 170 of the costliest. Nothing crashed, and none took a minute.
+
+### For the owner to decide
+The five gaps above still stand. This one makes the third worse.
+
+1. **A hint can take 25 s and 710 MB in a shifting town, with no side chosen.** In town 4641 (large,
+   shifting), type `bwwlwwrfw` and `hint`. It printed nothing for 17 to 26 s in three runs, and then
+   said to undo 1. Ctrl-C is the only way out, and loses the walk. README.md's slowest hint is 4.8 s
+   (4.7 s here), but it warns that others may be slower, so I don't count this as a bug. The slowest
+   mostly follow waits before the wind settles, which the help suggests can pay. They're rare: the
+   four random hints took over 4 s in just one town, and the search got none but 4641 past 8 s.
