@@ -1,5 +1,7 @@
+import tasks
+import ./generator
 import ./pictures { drawn_town }
-import ./town { Direction, Shift }
+import ./town { Direction, Shift, Tile }
 
 const dry_ox = Ox { pose: Pose { x: 0, y: 0, facing: :east } }
 
@@ -74,4 +76,21 @@ test "under any forecast, it's as quick as trying every route" (
 
   town = drawn_town(each("==.........*", "==...=......* ####O########"), winds[0], shifts)
   expect best_route(town, dry_ox, max_moves: 16)?.size == fewest_moves_by_trying_all(town, 16)
+}
+
+// With the festival built over, a search can't stop early. That makes any town a hard one.
+fn without_festival(town: Town) -> Town {
+  rows = town.rows.map(row => row.map(tile => if tile is :festival { Tile.house } else { tile }))
+  Town { ..town, rows }
+}
+
+// Tests run several times slower than the game, which leaves a hint time for several searches.
+test "in any town and wind, routes of every length are ruled out within 3 seconds" {
+  set_time_limit(120s)
+  puzzle = generator.generate(each(1..=30), :large)
+  for side in Direction.all {
+    town = Town { ..without_festival(puzzle.town), first_wind: side }
+    limits = tasks.Limits { cpu: :total(3s) }
+    expect tasks.isolated(limits: limits, () => best_route(town, Ox { pose: puzzle.start })) is none
+  }
 }
