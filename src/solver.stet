@@ -1,7 +1,8 @@
 // Finds the quickest route that brings the ox to the festival in one piece.
 import ./moves { Move, Pose, Route, pose_count, pose_number }
 import ./ox { Ox, is_weathered }
-import ./town { MoveNumber, Town }
+import ./reached { Reached, is_no_worse }
+import ./town { Town }
 
 part proofs/solver_ends
 
@@ -68,68 +69,22 @@ pub proof fn shows_it_can_win(town: Town, start: Ox, route: Route) {
 
 data Visit { ox: Ox, route: List<Move> }
 
-// Two oxen can be compared only if they stand alike, and have the same weather ahead of them. Until
-// the wind has settled, one that got there sooner may be worse off.
-data Situation { pose: Pose, clock: MoveNumber }
-
-fn situation(ox: Ox) -> Situation { Situation { pose: ox.pose, clock: ox.clock } }
-
 // A breadth-first search. It passes over an ox if another reached the same situation as soon, and
 // was at least as dry on every panel.
 type Search {
   // These are in the order that they were found, which is shortest first.
-  visits: List<Visit> = [],
-  // It leaves out those that a later visit has beaten.
-  driest: Map<Situation, List<Rival>> = Map(),
+  visits: List<Visit>,
+  reached: Reached,
 }
-  claim is_index(@driest, @visits)
+  claim @reached.oxen.size == @visits.size
+  claim every i in 0..@visits.size { @reached.oxen[i] == @visits[i].ox }
 
-// A situation can have thousands of rivals, so each is kept in a form that one subtraction can
-// compare. Only the proof needs to know which visit it came from.
-data Rival { packed: u64, visit: Size }
+fn Search.new(start: Ox) -> Search {
+  proved require not start.is_ruined()
 
-fn packed(ox: Ox) -> u64 {
-  var bytes: u64 = 0
-  for dampness in ox.panels { bytes = (bytes << 8) | u64(dampness) }
-  bytes
-}
-
-// A byte keeps the top bit that it's lent only if it's at least as large as the one taken from it.
-fn is_bytewise_at_most(one: u64, other: u64) -> Bool {
-  top_bits: u64 = 0x8080_8080_8080
-  (((other | top_bits) -% one) & top_bits) == top_bits
-}
-
-spec fn is_no_worse(one: Ox, other: Ox) -> Bool {
-  situation(one) == situation(other) and every i in 0..6 { one.panels[i] <= other.panels[i] }
-}
-
-fn Search.has_no_worse(self, ox: Ox) -> Bool {
-  claim never panics
-  claim result == any visit in @visits { is_no_worse(visit.ox, ox) }
-
-  rivals = @driest.get(situation(ox)) else return false
-  wanted = packed(ox)
-  for at, rival in reverse rivals {
-    invariant every k in at..rivals.size { not is_no_worse(@visits[rivals[k].visit].ox, ox) }
-
-    proof packing_keeps_order(@visits[rival.visit].ox, ox)
-    if is_bytewise_at_most(rival.packed, wanted) { return true }
-  }
-
-  false
-}
-
-fn Search.add(edit self, take visit: Visit) {
-  claim @visits == old @visits + [visit]
-
-  spec before = self
-  newcomer = Rival { packed: packed(visit.ox), visit: @visits.size }
-  edit rivals = @driest.get_or_insert(situation(visit.ox), [])
-  rivals.retain(rival => not is_bytewise_at_most(newcomer.packed, rival.packed))
-  rivals.push(newcomer)
-  @visits.push(visit)
-  proof stays_an_index(before.driest, @driest, before.visits, @visits, old visit, newcomer)
+  var reached = Reached.new()
+  _ = reached.add(start)
+  Search { visits: [Visit { ox: start, route: [] }], reached }
 }
 
 // Adds the oxen that are one move on from a visit.
@@ -147,9 +102,9 @@ fn Search.expand(edit self, town: Town, from: Visit) {
     invariant every k in 0..done { is_tried(town, @visits, from, Move.all[k]) }
 
     next = from.ox.after(town, move) else continue
-    if next.is_ruined() or @has_no_worse(next) { continue }
+    if next.is_ruined() or not @reached.add(next) { continue }
     spec earlier = @visits
-    @add(Visit { ox: next, route: from.route + [move] })
+    @visits.push(Visit { ox: next, route: from.route + [move] })
     prove is_no_worse(@visits[earlier.size].ox, next)
     prove every k in 0..done { is_tried(town, @visits, from, Move.all[k]) }
   }
@@ -184,8 +139,7 @@ pub fn best_route(town: Town, start: Ox, max_moves: Int? = none) -> List<Move>? 
     return none
   }
 
-  var search = Search {}, at = 0
-  search.add(Visit { ox: start, route: [] })
+  var search = Search(start), at = 0
   while at < search.visits.size {
     invariant is_searched(town, start, search.visits, at)
 

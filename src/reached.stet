@@ -1,0 +1,91 @@
+// The oxen that a search has reached. It can pass over any other that's no better than one of them.
+import ./moves { Pose }
+import ./ox { Dampness, Ox, soaked }
+import ./town { MoveNumber }
+
+// Two oxen can be compared only if they stand alike, and have the same weather ahead of them. Until
+// the wind has settled, one that got there sooner may be worse off.
+data Situation { pose: Pose, clock: MoveNumber }
+
+fn situation(ox: Ox) -> Situation { Situation { pose: ox.pose, clock: ox.clock } }
+
+pub spec fn is_no_worse(one: Ox, other: Ox) -> Bool {
+  one.pose == other.pose
+    and one.clock == other.clock
+    and every i in 0..6 { one.panels[i] <= other.panels[i] }
+}
+
+// Thousands of oxen can reach a situation, each drier than the rest on some panel. So they aren't
+// listed, but entered in at most 36 charts, and a search doesn't slow down as it grows.
+pub type Reached {
+  charts: Map<Situation, List<Chart>> = Map(),
+  pub readonly oxen: ProofOnly<List<Ox>> = proof_only([]),
+}
+  claim every ox: Ox {
+    if not ox.is_ruined() { is_charted(@charts, ox) == is_matched(@oxen, ox) }
+  }
+
+pub fn Reached.new() -> Reached { Reached {} }
+
+pub spec fn is_matched(oxen: [Ox], ox: Ox) -> Bool {
+  any i in 0..oxen.size { is_no_worse(oxen[i], ox) }
+}
+
+spec fn is_charted(charts: Map<Situation, List<Chart>>, ox: Ox) -> Bool {
+  charts.get(situation(ox)) is some(found) and any chart in found { chart.matches(ox) }
+}
+
+// Returns false, and leaves the ox out, if another was at least as dry in the same situation.
+pub fn Reached.add(edit self, ox: Ox) -> Bool {
+  proved require not ox.is_ruined()
+
+  claim result == not is_matched(old @oxen, ox)
+  claim @oxen == if result { old @oxen + [ox] } else { old @oxen }
+
+  edit charts = @charts.get_or_insert(situation(ox), [])
+  if charts.any(chart => chart.matches(ox)) { return false }
+
+  (face, tail) = (ox.dampness(:face), ox.dampness(:tail))
+  at = charts.find_where(chart => chart.face == face and chart.tail == tail) else charts.size
+  if at == charts.size { charts.push(Chart { face, tail }) }
+  charts[at].enter(ox)
+  @oxen = proof_only(@oxen + [ox])
+  true
+}
+
+// The oxen in one situation whose face and tail are just this damp.
+data Chart {
+  face: Dampness,
+  tail: Dampness,
+  // It's indexed by the left shoulder and the right. Each entry has a bit for each pair of
+  // haunches, which is set if one of the oxen is at least that dry on all four.
+  haunches: [[u64; soaked]; soaked] = [[0; soaked]; soaked],
+}
+
+// Is one of its oxen at least as dry as this one on every panel?
+fn Chart.matches(self, ox: Ox) -> Bool {
+  haunches = @haunches[ox.dampness(:left_shoulder)][ox.dampness(:right_shoulder)]
+  (@face <= ox.dampness(:face))
+    & (@tail <= ox.dampness(:tail))
+    & ((haunches & haunch_bit(ox.dampness(:left_haunch), ox.dampness(:right_haunch))) != 0)
+}
+
+fn Chart.enter(edit self, ox: Ox) {
+  wetter = haunch_bits_from(ox.dampness(:left_haunch), ox.dampness(:right_haunch))
+  var row = [u64(0); soaked]
+  for right in 0..soaked {
+    row[right] = if right >= ox.dampness(:right_shoulder) { wetter } else { 0 }
+  }
+
+  for left in ox.dampness(:left_shoulder)..soaked {
+    for right in 0..soaked { @haunches[left][right] |= row[right] }
+  }
+}
+
+// The left haunch picks a byte, and the right picks a bit in it.
+fn haunch_bit(left: Dampness, right: Dampness) -> u64 { u64(1) << (8 * left + right) }
+
+// The bits for all haunches that are at least this damp.
+fn haunch_bits_from(left: Dampness, right: Dampness) -> u64 {
+  (u64(u8(0xff) <<% right) * 0x0101_0101_0101_0101) <<% (8 * left)
+}
