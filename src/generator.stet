@@ -26,6 +26,7 @@ pub fn generate(
   claim is_worth_playing(result, scale) and has_its_wind(result, scale, wind)
 
   // No search spends time or memory on routes that are too long for the town to be kept.
+  claim solver.is_winnable never called
   claim before solver.Search.expand(_, _, from) {
     last routes.shortest returned some(way) and from.route.size <= 2 * way.size
   }

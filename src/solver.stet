@@ -110,8 +110,11 @@ fn Search.expand(edit self, town: Town, from: Visit) {
   }
 }
 
-// Ruling out a route of any length can take hundreds of megabytes, so give `max_moves` if a longer
-// route would be no use.
+// Few searches get to this many visits. One that does stops to ask `is_winnable` whether there's
+// anything to find. Asking sooner would hold up those that are about to succeed.
+const long_search = 20_000
+
+// Give `max_moves` if a longer route would be no use, since that saves looking for one.
 pub fn best_route(town: Town, start: Ox, max_moves: Int? = none) -> List<Move>? {
   proved require belongs_in(town, start)
 
@@ -159,6 +162,8 @@ pub fn best_route(town: Town, start: Ox, max_moves: Int? = none) -> List<Move>? 
       return visit.route
     }
 
+    if at == long_search and max_moves is none and not is_winnable(town, start) { return none }
+
     spec before = search.visits
     search.expand(town, visit)
     proof advances(town, start, before, search.visits, at)
@@ -174,6 +179,36 @@ pub fn best_route(town: Town, start: Ox, max_moves: Int? = none) -> List<Move>? 
 
   none
 }
+
+// Is there a safe route of any length? This goes on from the driest ox first, whose routes make
+// most of the wetter ones needless. So it often reaches a hundredth of the oxen that `best_route`
+// would, though it can't tell which route is quickest.
+pub fn is_winnable(town: Town, start: Ox) -> Bool {
+  proved require belongs_in(town, start)
+
+  claim terminates
+  claim never panics
+  claim result == can_win(town, start)
+
+  if start.is_ruined() { return false }
+  if start.has_won(town) { return true }
+
+  var reached = Reached.new(), waiting = Heap<Ox>()
+  _ = reached.add(start)
+  waiting.push(start, is_drier_overall)
+  while waiting.pop(is_drier_overall) is some(ox) {
+    for move in Move.all {
+      next = ox.after(town, move) else continue
+      if next.is_ruined() or not reached.add(next) { continue }
+      if next.has_won(town) { return true }
+      waiting.push(next, is_drier_overall)
+    }
+  }
+
+  false
+}
+
+fn is_drier_overall(one: Ox, other: Ox) -> Bool { one.panels.sum() < other.panels.sum() }
 
 // The ox stands on clear ground, and its clock hasn't run past the forecast.
 pub spec fn belongs_in(town: Town, ox: Ox) -> Bool {

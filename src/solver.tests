@@ -94,3 +94,22 @@ test "in any town and wind, routes of every length are ruled out within 3 second
     expect tasks.isolated(limits: limits, () => best_route(town, Ox { pose: puzzle.start })) is none
   }
 }
+
+test "it's winnable exactly when a search in order of length finds a route" (
+  number: u8,
+  side: Direction,
+  blunders: List<Move>,
+) {
+  puzzle = generator.generate(number, :small, each(:steady, :shifting))
+  town = Town { ..puzzle.town, first_wind: side }
+  var ox = Ox { pose: puzzle.start }
+  for move in blunders { ox = ox.after(town, move) else ox }
+
+  // With a limit, however high, `best_route` never asks `is_winnable`.
+  expect is_winnable(town, ox) == (best_route(town, ox, max_moves: Int.max_value()) is not none)
+}
+
+test "an ox at the festival is winnable unless it's ruined" {
+  expect is_winnable(drawn_town(".*"), Ox { ..dry_ox, panels: [5; 6] })
+  expect not is_winnable(drawn_town(".*"), Ox { ..dry_ox, panels: [6, 0, 0, 0, 0, 0] })
+}

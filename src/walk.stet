@@ -119,11 +119,7 @@ pub fn Walk.hint(self) -> Hint {
     invariant can_win(@puzzle.town, @trail[alive]) and not can_win(@puzzle.town, @trail[lost])
 
     middle = alive + (lost - alive) / 2
-    if solver.best_route(@puzzle.town, @trail[middle]) is none {
-      lost = middle
-    } else {
-      alive = middle
-    }
+    if solver.is_winnable(@puzzle.town, @trail[middle]) { alive = middle } else { lost = middle }
   }
 
   prove every fewer in 0..@route.size - alive { not @could_win_after(@route.size - fewer) } by {
