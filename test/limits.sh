@@ -2,14 +2,21 @@
 # Gives the built program, $PROGRAM, the commands that cost it the most.
 set -eu
 
+if ! env time -f %M -o peak true; then
+  echo 'measuring memory needs GNU time' > "$SKIP_FILE"
+  exit 0
+fi
+
 # play TOWN WIND LINE... types the lines in a large town, and leaves what's printed in `out`. The
-# whole game gets $seconds of processor time, which doesn't depend on how busy the machine is.
+# whole game gets 300 MB, and $seconds of processor time, so a busy machine doesn't count against it.
 play() {
   town=$1 wind=$2
   shift 2
   printf '%s\n' "$@" > in
-  (ulimit -t "$seconds"; exec "$PROGRAM" "$town" --size large --wind "$wind") < in > out ||
-    { echo "town $town ($wind) was stopped with code $? on: $*"; exit 1; }
+  (ulimit -t "$seconds"; env time -f %M -o peak "$PROGRAM" "$town" --size large --wind "$wind") \
+    < in > out || { echo "town $town ($wind) was stopped with code $? on: $*"; exit 1; }
+  megabytes=$(($(cat peak) * 1024 / 1000000))
+  [ "$megabytes" -lt 300 ] || { echo "town $town ($wind) took $megabytes MB on: $*"; exit 1; }
 }
 
 expect_line() {
@@ -28,3 +35,20 @@ play 8072 steady 'wind south' fffffrrbbbbb hint
 expect_undo 1
 play 4823 shifting wbrlfrwwff hint
 expect_undo 8
+
+# Finding the quickest route takes longer than finding that there's none, and the most memory.
+seconds=20
+play 4641 shifting bwwlwwrfw hint undo hint
+expect_line 'Try f (step west). The festival is 82 moves away.'
+play 13898 steady 'wind west' bbbbblffffflrwfbbww hint undo hint
+expect_line 'Try f (step west). The festival is 136 moves away.'
+play 8072 steady 'wind south' fffffrrbbbbb hint undo hint
+expect_line 'Try l (face north). The festival is 67 moves away.'
+play 4823 shifting wbrlfrwwff hint 'undo 8' hint
+expect_line 'Try f (step east). The festival is 70 moves away.'
+play 3686 steady 'wind north'
+expect_line 'With rain from the north, no route is safe here. Nothing has changed.'
+
+# Millions of oxen are reached on the way to this route, each by hundreds of moves.
+play 691 steady 'wind south' lbfrwfwffwf hint
+expect_line 'Try l (face north). The festival is 772 moves away.'
