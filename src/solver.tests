@@ -113,3 +113,13 @@ test "an ox at the festival is winnable unless it's ruined" {
   expect is_winnable(drawn_town(".*"), Ox { ..dry_ox, panels: [5; 6] })
   expect not is_winnable(drawn_town(".*"), Ox { ..dry_ox, panels: [6, 0, 0, 0, 0, 0] })
 }
+
+// A limit on moves keeps `best_route` from stopping early, so it goes through all the oxen that it
+// would if the festival were far away.
+test "in any town, a search in order of length stays within 16 MB" {
+  set_time_limit(120s)
+  puzzle = generator.generate(each(1..=30), :large)
+  (town, start) = (without_festival(puzzle.town), Ox { pose: puzzle.start })
+  limits = tasks.Limits { memory: 16 << 20 }
+  expect tasks.isolated(limits: limits, () => best_route(town, start, Int.max_value())) is none
+}
