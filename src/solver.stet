@@ -72,10 +72,14 @@ data Visit { ox: Ox, route: List<Move> }
 // A breadth-first search. It passes over an ox if another reached the same situation as soon, and
 // was at least as dry on every panel.
 type Search {
-  // These are in the order that they were found, which is shortest first.
-  visits: List<Visit>,
+  // These are in the order that they were found, which is shortest first. There can be millions,
+  // each with a long route, so only the proof keeps them all.
+  visits: ProofOnly<List<Visit>>,
+  waiting: Deque<Visit>,  // The last of them, which haven't been dealt with yet.
   reached: Reached,
 }
+  claim @waiting.size <= @visits.size
+  claim @waiting.items() == @visits[@visits.size - @waiting.size..]
   claim @reached.oxen.size == @visits.size
   claim every i in 0..@visits.size { @reached.oxen[i] == @visits[i].ox }
 
@@ -84,7 +88,8 @@ fn Search.new(start: Ox) -> Search {
 
   var reached = Reached.new()
   _ = reached.add(start)
-  Search { visits: [Visit { ox: start, route: [] }], reached }
+  visit = Visit { ox: start, route: [] }
+  Search { visits: proof_only([visit]), waiting: Deque.of([visit]), reached }
 }
 
 // Adds the oxen that are one move on from a visit.
@@ -95,6 +100,7 @@ fn Search.expand(edit self, town: Town, from: Visit) {
   claim extends(@visits, old @visits) and has_no_repeats(town, @visits)
   claim every i in (old @visits).size..@visits.size { is_step(town, from, @visits[i]) }
   claim is_expanded(town, @visits, from)
+  claim @visits.size - @waiting.size == (old @visits).size - (old @waiting).size
 
   spec before = @visits
   for done, move in Move.all {
@@ -104,7 +110,9 @@ fn Search.expand(edit self, town: Town, from: Visit) {
     next = from.ox.after(town, move) else continue
     if next.is_ruined() or not @reached.add(next) { continue }
     spec earlier = @visits
-    @visits.push(Visit { ox: next, route: from.route + [move] })
+    visit = Visit { ox: next, route: from.route + [move] }
+    @visits = proof_only(@visits + [visit])
+    @waiting.push_back(visit)
     prove is_no_worse(@visits[earlier.size].ox, next)
     prove every k in 0..done { is_tried(town, @visits, from, Move.all[k]) }
   }
@@ -143,14 +151,14 @@ pub fn best_route(town: Town, start: Ox, max_moves: Int? = none) -> List<Move>? 
   }
 
   var search = Search(start), at = 0
-  while at < search.visits.size {
+  while search.waiting.pop_front() is some(visit) {
+    invariant at == search.visits.size - search.waiting.size
     invariant is_searched(town, start, search.visits, at)
 
     // No ox has been visited twice, and a town has only so many.
     invariant has_no_repeats(town, search.visits)
     decreases ox_count(town) - at
 
-    visit = copy search.visits[at]
     if max_moves is some(limit) and visit.route.size > limit { break }
     if visit.ox.pose.has_arrived(town) {
       prove every other: Route {
