@@ -43,10 +43,10 @@ pub fn Reached.add(edit self, ox: Ox) -> Bool {
   claim @oxen == if result { old @oxen + [ox] } else { old @oxen }
 
   edit charts = @charts.get_or_insert(situation(ox), [])
-  if charts.any(chart => chart.matches(ox)) { return false }
+  if charts.last_where(chart => chart.matches(ox)) is not none { return false }
 
   (face, tail) = (ox.dampness(:face), ox.dampness(:tail))
-  at = charts.find_where(chart => chart.face == face and chart.tail == tail) else charts.size
+  at = charts.find_last_where(chart => chart.face == face and chart.tail == tail) else charts.size
   if at == charts.size { charts.push(Chart { face, tail }) }
   charts[at].enter(ox)
   @oxen = proof_only(@oxen + [ox])

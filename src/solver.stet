@@ -110,12 +110,23 @@ fn Search.expand(edit self, town: Town, from: Visit) {
     next = from.ox.after(town, move) else continue
     if next.is_ruined() or not @reached.add(next) { continue }
     spec earlier = @visits
-    visit = Visit { ox: next, route: from.route + [move] }
+    visit = Visit { ox: next, route: extended(from.route, move) }
     @visits = proof_only(@visits + [visit])
     @waiting.push_back(visit)
     prove is_no_worse(@visits[earlier.size].ox, next)
     prove every k in 0..done { is_tried(town, @visits, from, Move.all[k]) }
   }
+}
+
+// This copies the route once, where `route + [move]` would copy it again to make room.
+fn extended(route: [Move], move: Move) -> List<Move> {
+  claim result == route + [move]
+
+  var longer = List<Move>()
+  longer.reserve(route.size + 1)
+  longer.extend(route)
+  longer.push(move)
+  longer
 }
 
 // Few searches get to this many visits. One that does stops to ask `is_winnable` whether there's
