@@ -1,7 +1,7 @@
 // Finds the quickest route that brings the ox to the festival in one piece.
 import ./moves { Move, Pose, Route, pose_count, pose_number }
 import ./ox { Ox, is_weathered }
-import ./reached { Reached, is_no_worse }
+import ./reached { Reached, is_matched, is_no_worse }
 import ./town { Town }
 
 part proofs/solver_ends
@@ -181,7 +181,10 @@ pub fn best_route(town: Town, start: Ox, max_moves: Int? = none) -> List<Move>? 
       return visit.route
     }
 
-    if at == long_search and max_moves is none and not is_winnable(town, start) { return none }
+    if at == long_search and max_moves is none {
+      var lost = Reached.new()
+      if not is_winnable(town, start, edit lost) { return none }
+    }
 
     spec before = search.visits
     search.expand(town, visit)
@@ -202,29 +205,43 @@ pub fn best_route(town: Town, start: Ox, max_moves: Int? = none) -> List<Move>? 
 // Is there a safe route of any length? This goes on from the driest ox first, whose routes make
 // most of the wetter ones needless. So it often reaches a hundredth of the oxen that `best_route`
 // would, though it can't tell which route is quickest.
-pub fn is_winnable(town: Town, start: Ox) -> Bool {
-  proved require belongs_in(town, start)
+//
+// It passes over the oxen in `lost`, and adds those that it reaches. If the answer is no, they're
+// all lost too, and the next call needn't try them again.
+pub fn is_winnable(town: Town, start: Ox, edit lost: Reached) -> Bool {
+  proved require belongs_in(town, start), has_no_way_out(town, lost.oxen)
 
   claim terminates
   claim never panics
   claim result == can_win(town, start)
+  claim if not result { has_no_way_out(town, lost.oxen) }
 
-  if start.is_ruined() { return false }
   if start.has_won(town) { return true }
 
-  var reached = Reached.new(), waiting = Heap<Ox>()
-  _ = reached.add(start)
-  waiting.push(start, is_drier_overall)
+  var waiting = Heap<Ox>()
+  if not start.is_ruined() and lost.add(start) { waiting.push(start, is_drier_overall) }
   while waiting.pop(is_drier_overall) is some(ox) {
     for move in Move.all {
       next = ox.after(town, move) else continue
-      if next.is_ruined() or not reached.add(next) { continue }
       if next.has_won(town) { return true }
-      waiting.push(next, is_drier_overall)
+      if not next.is_ruined() and lost.add(next) { waiting.push(next, is_drier_overall) }
     }
   }
 
   false
+}
+
+// None of them is at the festival, and every move leads to an ox that's no better than one of them.
+pub spec fn has_no_way_out(town: Town, oxen: [Ox]) -> Bool {
+  every ox in oxen {
+    belongs_in(town, ox) and not ox.pose.has_arrived(town) and leads_back(town, oxen, ox)
+  }
+}
+
+spec fn leads_back(town: Town, oxen: [Ox], ox: Ox) -> Bool {
+  every move: Move {
+    if ox.after(town, move) is some(next) { next.is_ruined() or is_matched(oxen, next) }
+  }
 }
 
 fn is_drier_overall(one: Ox, other: Ox) -> Bool { one.panels.sum() < other.panels.sum() }

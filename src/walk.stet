@@ -2,6 +2,7 @@
 import ./moves { Move, Route }
 import ./ox { Ox, Panel, is_weathered }
 import ./puzzle { Puzzle }
+import ./reached { Reached }
 import ./solver { can_win, followed, wins }
 import ./town { Square, Town }
 
@@ -111,19 +112,15 @@ pub fn Walk.hint(self) -> Hint {
 
   if solver.best_route(@puzzle.town, @ox()) is some(route) { return :go_on(route) }
 
-  // The start can be won, and once a walk is lost it stays lost, so bisect for the fatal move.
+  // The start can be won, so go back to the last ox that could. The searches share what they rule
+  // out, so however long the walk is, they don't cover any ground twice.
   proof solver.shows_it_can_win(@puzzle.town, @trail[0], Route { moves: @puzzle.best })
-  var alive = 0, lost = @route.size
-  while lost - alive > 1 {
-    // The fatal move is always between the two.
-    invariant can_win(@puzzle.town, @trail[alive]) and not can_win(@puzzle.town, @trail[lost])
+  var alive = @route.size - 1, lost = Reached.new()
+  while not solver.is_winnable(@puzzle.town, @trail[alive], edit lost) {
+    invariant 0 <= alive < @route.size and solver.has_no_way_out(@puzzle.town, lost.oxen)
+    invariant every made in alive + 1..=@route.size { not can_win(@puzzle.town, @trail[made]) }
 
-    middle = alive + (lost - alive) / 2
-    if solver.is_winnable(@puzzle.town, @trail[middle]) { alive = middle } else { lost = middle }
-  }
-
-  prove every fewer in 0..@route.size - alive { not @could_win_after(@route.size - fewer) } by {
-    stays_lost(self, lost, @route.size - fewer)
+    alive -= 1
   }
 
   :take_back(@route.size - alive)

@@ -8,16 +8,18 @@ if ! env time -f %M -o peak true; then
 fi
 
 # play TOWN WIND LINE... types the lines in a large town, and leaves what's printed in `out`. The
-# whole game gets 300 MB, and $seconds of processor time, so a busy machine doesn't count against it.
+# whole game gets 300 MB, and $seconds of processor time, which other programs don't use up.
 play() {
   town=$1 wind=$2
   shift 2
   printf '%s\n' "$@" > in
   (ulimit -t "$seconds"; env time -f %M -o peak "$PROGRAM" "$town" --size large --wind "$wind") \
-    < in > out || { echo "town $town ($wind) was stopped with code $? on: $*"; exit 1; }
+    < in > out || give_up "was stopped with code $?"
   megabytes=$(($(cat peak) * 1024 / 1000000))
-  [ "$megabytes" -lt 300 ] || { echo "town $town ($wind) took $megabytes MB on: $*"; exit 1; }
+  [ "$megabytes" -lt 300 ] || give_up "took $megabytes MB"
 }
+
+give_up() { echo "town $town ($wind) $1 on: $(cut -c -80 in)"; exit 1; }
 
 expect_line() {
   grep -qxF -- "$1" out || { echo "expected '$1', but got: $(tail -n 30 out)"; exit 1; }
@@ -35,6 +37,11 @@ play 8072 steady 'wind south' fffffrrbbbbb hint
 expect_undo 1
 play 4823 shifting wbrlfrwwff hint
 expect_undo 8
+
+# It does after a long walk too, in a town where each lost position is costly to rule out.
+waits=$(head -c 50000 /dev/zero | tr '\0' w)
+play 5539 steady 'wind east' rffffffffflwbbffbbbbbrlfffbbbb "$waits" bbbwfwbb hint
+expect_undo 50016
 
 # Finding the quickest route takes longer than finding that there's none, and the most memory.
 seconds=20

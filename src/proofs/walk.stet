@@ -48,16 +48,6 @@ pub fn playing_the_best_route_wins(puzzle: Puzzle) -> Bool {
   walk.status() is :won and walk.route.size == puzzle.best.size
 }
 
-proof fn stays_lost(walk: Walk, lost: Int, later: Int) {
-  require 0 <= lost <= later < walk.trail.size, not can_win(walk.puzzle.town, walk.trail[lost])
-  claim not can_win(walk.puzzle.town, walk.trail[later])
-
-  if later > lost {
-    stays_lost(walk, lost, later - 1)
-    solver.lost_stays_lost(walk.puzzle.town, walk.trail[later - 1], walk.route[later - 1])
-  }
-}
-
 spec fn is_quickest(town: Town, start: Ox, route: [Move]) -> Bool {
   wins(town, start, route) and every other: Route {
     if wins(town, start, other.moves) { route.size <= other.moves.size }
