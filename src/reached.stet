@@ -10,9 +10,11 @@ data Situation { pose: Pose, clock: MoveNumber }
 fn situation(ox: Ox) -> Situation { Situation { pose: ox.pose, clock: ox.clock } }
 
 pub spec fn is_no_worse(one: Ox, other: Ox) -> Bool {
-  one.pose == other.pose
-    and one.clock == other.clock
-    and every i in 0..6 { one.panels[i] <= other.panels[i] }
+  one.pose == other.pose and one.clock == other.clock and is_as_dry(one, other)
+}
+
+spec fn is_as_dry(one: Ox, other: Ox) -> Bool {
+  every i in 0..6 { one.panels[i] <= other.panels[i] }
 }
 
 // Thousands of oxen can reach a situation, each drier than the rest on some panel. So they aren't
@@ -21,11 +23,19 @@ pub type Reached {
   charts: Map<Situation, List<Chart>> = Map(),
   pub readonly oxen: ProofOnly<List<Ox>> = proof_only([]),
 }
+  claim every j in 0..@oxen.size {
+    every i in 0..j { not is_no_worse(@oxen[i], @oxen[j]) }
+  }
+
   claim every ox: Ox {
     if not ox.is_ruined() { is_charted(@charts, ox) == is_matched(@oxen, ox) }
   }
 
-pub fn Reached.new() -> Reached { Reached {} }
+pub fn Reached.new() -> Reached {
+  claim result.oxen.size == 0
+
+  Reached {}
+}
 
 pub spec fn is_matched(oxen: [Ox], ox: Ox) -> Bool {
   any i in 0..oxen.size { is_no_worse(oxen[i], ox) }
@@ -64,6 +74,10 @@ data Chart {
 
 // Is one of its oxen at least as dry as this one on every panel?
 fn Chart.matches(self, ox: Ox) -> Bool {
+  require not ox.is_ruined()
+
+  claim never panics
+
   haunches = @haunches[ox.dampness(:left_shoulder)][ox.dampness(:right_shoulder)]
   (@face <= ox.dampness(:face))
     & (@tail <= ox.dampness(:tail))
@@ -71,6 +85,14 @@ fn Chart.matches(self, ox: Ox) -> Bool {
 }
 
 fn Chart.enter(edit self, ox: Ox) {
+  proved require not ox.is_ruined(), @face == ox.dampness(:face), @tail == ox.dampness(:tail)
+
+  claim every other: Ox {
+    if not other.is_ruined() {
+      @matches(other) == ((old self).matches(other) or is_as_dry(ox, other))
+    }
+  }
+
   wetter = haunch_bits_from(ox.dampness(:left_haunch), ox.dampness(:right_haunch))
   var row = [u64(0); soaked]
   for right in 0..soaked {
@@ -78,7 +100,33 @@ fn Chart.enter(edit self, ox: Ox) {
   }
 
   for left in ox.dampness(:left_shoulder)..soaked {
+    invariant @face == old @face and @tail == old @tail
+    invariant every l in 0..soaked {
+      every r in 0..soaked {
+        @haunches[l][r]
+          == if ox.dampness(:left_shoulder) <= l < left {
+            (old @haunches)[l][r] | row[r]
+          } else {
+            (old @haunches)[l][r]
+          }
+      }
+    }
+
     for right in 0..soaked { @haunches[left][right] |= row[right] }
+  }
+
+  prove every other: Ox {
+    if not other.is_ruined() {
+      @matches(other) == ((old self).matches(other) or is_as_dry(ox, other))
+    }
+  } by {
+    sets_the_wetter_bits(
+      (old @haunches)[other.dampness(:left_shoulder)][other.dampness(:right_shoulder)],
+      ox.dampness(:left_haunch),
+      ox.dampness(:right_haunch),
+      other.dampness(:left_haunch),
+      other.dampness(:right_haunch),
+    )
   }
 }
 
@@ -88,4 +136,16 @@ fn haunch_bit(left: Dampness, right: Dampness) -> u64 { u64(1) << (8 * left + ri
 // The bits for all haunches that are at least this damp.
 fn haunch_bits_from(left: Dampness, right: Dampness) -> u64 {
   (u64(u8(0xff) <<% right) * 0x0101_0101_0101_0101) <<% (8 * left)
+}
+
+proof fn sets_the_wetter_bits(
+  bits: u64,
+  left: Dampness,
+  right: Dampness,
+  other_left: Dampness,
+  other_right: Dampness,
+) {
+  claim (((bits | haunch_bits_from(left, right)) & haunch_bit(other_left, other_right)) != 0)
+    == ((bits & haunch_bit(other_left, other_right)) != 0
+      or (left <= other_left and right <= other_right))
 }

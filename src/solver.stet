@@ -4,7 +4,7 @@ import ./ox { Ox, is_weathered }
 import ./reached { Reached, is_matched, is_no_worse }
 import ./town { Town }
 
-part proofs/solver_ends
+part winnable, proofs/solver_ends, proofs/winnable
 
 // The ox at the end of a route, or none if the route is blocked or goes on after the ox is ruined.
 pub spec fn followed(town: Town, start: Ox, route: [Move]) -> Ox? {
@@ -86,6 +86,8 @@ type Search {
 fn Search.new(start: Ox) -> Search {
   proved require not start.is_ruined()
 
+  claim result.visits == [Visit { ox: start, route: [] }] and result.waiting.size == 1
+
   var reached = Reached.new()
   _ = reached.add(start)
   visit = Visit { ox: start, route: [] }
@@ -95,20 +97,27 @@ fn Search.new(start: Ox) -> Search {
 // Adds the oxen that are one move on from a visit.
 fn Search.expand(edit self, town: Town, from: Visit) {
   proved require every visit in @visits { visit.route.size <= from.route.size + 1 }
-  proved require has_no_repeats(town, @visits), belongs_in(town, from.ox)
+  proved require all_belong_in(town, @visits), belongs_in(town, from.ox)
 
-  claim extends(@visits, old @visits) and has_no_repeats(town, @visits)
+  claim extends(@visits, old @visits) and all_belong_in(town, @visits)
   claim every i in (old @visits).size..@visits.size { is_step(town, from, @visits[i]) }
   claim is_expanded(town, @visits, from)
   claim @visits.size - @waiting.size == (old @visits).size - (old @waiting).size
 
   spec before = @visits
   for done, move in Move.all {
+    invariant extends(@visits, before) and @reached.oxen.size == @visits.size
+    invariant every i in 0..@visits.size { @reached.oxen[i] == @visits[i].ox }
     invariant every i in before.size..@visits.size { is_step(town, from, @visits[i]) }
     invariant every k in 0..done { is_tried(town, @visits, from, Move.all[k]) }
 
     next = from.ox.after(town, move) else continue
-    if next.is_ruined() or not @reached.add(next) { continue }
+    if next.is_ruined() { continue }
+    if not @reached.add(next) {
+      prove is_covered(@visits, next, from.route.size + 1)
+      continue
+    }
+
     spec earlier = @visits
     visit = Visit { ox: next, route: extended(from.route, move) }
     @visits = proof_only(@visits + [visit])
@@ -129,8 +138,8 @@ fn extended(route: [Move], move: Move) -> List<Move> {
   longer
 }
 
-// Few searches get to this many visits. One that does stops to ask `is_winnable` whether there's
-// anything to find. Asking sooner would hold up those that are about to succeed.
+// Few searches get to this many visits. One that does stops to ask whether there's anything to
+// find. Asking sooner would hold up those that are about to succeed.
 const long_search = 20_000
 
 // Give `max_moves` if a longer route would be no use, since that saves looking for one.
@@ -161,15 +170,17 @@ pub fn best_route(town: Town, start: Ox, max_moves: Int? = none) -> List<Move>? 
     return none
   }
 
-  var search = Search(start), at = 0
+  var search = Search(start), until_long = long_search
+  spec var at = 0
   while search.waiting.pop_front() is some(visit) {
     invariant at == search.visits.size - search.waiting.size
     invariant is_searched(town, start, search.visits, at)
 
     // No ox has been visited twice, and a town has only so many.
-    invariant has_no_repeats(town, search.visits)
+    invariant all_belong_in(town, search.visits)
     decreases ox_count(town) - at
 
+    prove visit == search.visits[at] and belongs_in(town, visit.ox)
     if max_moves is some(limit) and visit.route.size > limit { break }
     if visit.ox.pose.has_arrived(town) {
       prove every other: Route {
@@ -181,16 +192,16 @@ pub fn best_route(town: Town, start: Ox, max_moves: Int? = none) -> List<Move>? 
       return visit.route
     }
 
-    if at == long_search and max_moves is none {
-      var lost = Reached.new()
-      if not is_winnable(town, start, edit lost) { return none }
+    if max_moves is none and until_long > 0 {
+      until_long -= 1
+      if until_long == 0 and is_lost(town, start) { return none }
     }
 
     spec before = search.visits
     search.expand(town, visit)
     proof advances(town, start, before, search.visits, at)
-    proof is_bounded(town, search.visits)
-    at += 1
+    proof is_bounded(town, search.reached)
+    spec at += 1
   }
 
   prove every other: Route {
@@ -201,50 +212,6 @@ pub fn best_route(town: Town, start: Ox, max_moves: Int? = none) -> List<Move>? 
 
   none
 }
-
-// Is there a safe route of any length? This goes on from the driest ox first, whose routes make
-// most of the wetter ones needless. So it often reaches a hundredth of the oxen that `best_route`
-// would, though it can't tell which route is quickest.
-//
-// It passes over the oxen in `lost`, and adds those that it reaches. If the answer is no, they're
-// all lost too, and the next call needn't try them again.
-pub fn is_winnable(town: Town, start: Ox, edit lost: Reached) -> Bool {
-  proved require belongs_in(town, start), has_no_way_out(town, lost.oxen)
-
-  claim terminates
-  claim never panics
-  claim result == can_win(town, start)
-  claim if not result { has_no_way_out(town, lost.oxen) }
-
-  if start.has_won(town) { return true }
-
-  var waiting = Heap<Ox>()
-  if not start.is_ruined() and lost.add(start) { waiting.push(start, is_drier_overall) }
-  while waiting.pop(is_drier_overall) is some(ox) {
-    for move in Move.all {
-      next = ox.after(town, move) else continue
-      if next.has_won(town) { return true }
-      if not next.is_ruined() and lost.add(next) { waiting.push(next, is_drier_overall) }
-    }
-  }
-
-  false
-}
-
-// None of them is at the festival, and every move leads to an ox that's no better than one of them.
-pub spec fn has_no_way_out(town: Town, oxen: [Ox]) -> Bool {
-  every ox in oxen {
-    belongs_in(town, ox) and not ox.pose.has_arrived(town) and leads_back(town, oxen, ox)
-  }
-}
-
-spec fn leads_back(town: Town, oxen: [Ox], ox: Ox) -> Bool {
-  every move: Move {
-    if ox.after(town, move) is some(next) { next.is_ruined() or is_matched(oxen, next) }
-  }
-}
-
-fn is_drier_overall(one: Ox, other: Ox) -> Bool { one.panels.sum() < other.panels.sum() }
 
 // The ox stands on clear ground, and its clock hasn't run past the forecast.
 pub spec fn belongs_in(town: Town, ox: Ox) -> Bool {

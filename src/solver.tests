@@ -95,11 +95,6 @@ test "in any town and wind, routes of every length are ruled out within 3 second
   }
 }
 
-fn is_winnable_afresh(town: Town, start: Ox) -> Bool {
-  var lost = Reached.new()
-  is_winnable(town, start, edit lost)
-}
-
 test "it's winnable exactly when a search in order of length finds a route" (
   number: u8,
   side: Direction,
@@ -115,15 +110,15 @@ test "it's winnable exactly when a search in order of length finds a route" (
   for ox in reverse trail {
     // With a limit, however high, `best_route` never asks `is_winnable`.
     has_route = best_route(town, ox, max_moves: Int.max_value()) is not none
-    expect is_winnable_afresh(town, ox) == has_route
+    expect is_lost(town, ox) != has_route
     expect is_winnable(town, ox, edit lost) == has_route
     if has_route { break }
   }
 }
 
 test "an ox at the festival is winnable unless it's ruined" {
-  expect is_winnable_afresh(drawn_town(".*"), Ox { ..dry_ox, panels: [5; 6] })
-  expect not is_winnable_afresh(drawn_town(".*"), Ox { ..dry_ox, panels: [6, 0, 0, 0, 0, 0] })
+  expect not is_lost(drawn_town(".*"), Ox { ..dry_ox, panels: [5; 6] })
+  expect is_lost(drawn_town(".*"), Ox { ..dry_ox, panels: [6, 0, 0, 0, 0, 0] })
 }
 
 // A limit on moves keeps `best_route` from stopping early, so it goes through all the oxen that it

@@ -1,12 +1,5 @@
-// Why the solver's search ends: no ox is visited twice, and a town has only so many.
+// Why the solver's searches end: no ox is visited twice, and a town has only so many.
 part of solver
-
-spec fn has_no_repeats(town: Town, visits: [Visit]) -> Bool {
-  every j in 0..visits.size {
-    belongs_in(town, visits[j].ox)
-      and every i in 0..j { not is_no_worse(visits[i].ox, visits[j].ox) }
-  }
-}
 
 // An ox's number is its situation's, followed by a digit in base 7 for each panel.
 spec fn ox_count(town: Town) -> Int { situation_count(town) * 117_649 }
@@ -28,9 +21,13 @@ spec fn ox_number(town: Town, ox: Ox) -> Int {
     + digits[5]
 }
 
-proof fn is_bounded(town: Town, visits: [Visit]) {
-  require has_no_repeats(town, visits)
-  claim visits.size <= ox_count(town)
+proof fn is_bounded(town: Town, reached: Reached) {
+  require every ox in reached.oxen { belongs_in(town, ox) }
+  claim reached.oxen.size <= ox_count(town)
 
-  pigeonhole_in_range(visits, visit => ox_number(town, visit.ox), 0, ox_count(town))
+  pigeonhole_in_range(reached.oxen, ox => ox_number(town, ox), 0, ox_count(town))
+}
+
+spec fn all_belong_in(town: Town, visits: [Visit]) -> Bool {
+  every visit in visits { belongs_in(town, visit.ox) }
 }
