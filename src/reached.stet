@@ -52,6 +52,7 @@ pub fn Reached.add(edit self, ox: Ox) -> Bool {
   claim result == not is_matched(old @oxen, ox)
   claim @oxen == if result { old @oxen + [ox] } else { old @oxen }
 
+  // The newest chart is the likeliest to match.
   edit charts = @charts.get_or_insert(situation(ox), [])
   if charts.last_where(chart => chart.matches(ox)) is not none { return false }
 
@@ -78,6 +79,7 @@ fn Chart.matches(self, ox: Ox) -> Bool {
 
   claim never panics
 
+  // With `&` in place of `and`, there's one branch to mispredict and not three.
   haunches = @haunches[ox.dampness(:left_shoulder)][ox.dampness(:right_shoulder)]
   (@face <= ox.dampness(:face))
     & (@tail <= ox.dampness(:tail))
@@ -93,6 +95,7 @@ fn Chart.enter(edit self, ox: Ox) {
     }
   }
 
+  // Setting whole rows is quicker than starting each at the right shoulder.
   wetter = haunch_bits_from(ox.dampness(:left_haunch), ox.dampness(:right_haunch))
   var row = [u64(0); soaked]
   for right in 0..soaked {

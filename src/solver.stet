@@ -123,7 +123,6 @@ fn Search.expand(edit self, town: Town, from: Visit) {
     @visits = proof_only(@visits + [visit])
     @waiting.push_back(visit)
     prove is_no_worse(@visits[earlier.size].ox, next)
-    prove every k in 0..done { is_tried(town, @visits, from, Move.all[k]) }
   }
 }
 

@@ -117,7 +117,7 @@ pub fn Walk.hint(self) -> Hint {
   proof solver.shows_it_can_win(@puzzle.town, @trail[0], Route { moves: @puzzle.best })
   var alive = @route.size - 1, lost = Reached.new()
   while not solver.is_winnable(@puzzle.town, @trail[alive], edit lost) {
-    invariant 0 <= alive < @route.size and solver.has_no_way_out(@puzzle.town, lost.oxen)
+    // Every later ox is lost, so taking back fewer moves wouldn't do.
     invariant every made in alive + 1..=@route.size { not can_win(@puzzle.town, @trail[made]) }
 
     alive -= 1

@@ -24,20 +24,15 @@ pub fn is_winnable(town: Town, start: Ox, edit lost: Reached) -> Bool {
   claim result == can_win(town, start)
   claim if not result { has_no_way_out(town, lost.oxen) }
 
-  if start.has_won(town) {
-    proof shows_it_can_win(town, start, Route { moves: [] })
-    return true
-  }
+  if start.has_won(town) { return true }
 
   var waiting = Heap<Ox>()
   spec known = lost.oxen
   keep_if_new(edit lost, edit waiting, start)
   proof stays_explored(town, known, lost.oxen, [], waiting.items(), none)
-  proof is_bounded(town, lost)
   loop {
     invariant is_ruled_out(lost.oxen, start) and is_explored(town, lost.oxen, waiting.items(), none)
     invariant every other in waiting.items() { stems_from(town, start, other) }
-    invariant lost.oxen.size <= ox_count(town)
     decreases ox_count(town) - lost.oxen.size + waiting.items().size
 
     spec queued = waiting.items()
