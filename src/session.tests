@@ -354,3 +354,22 @@ test "a wind that makes no puzzle is refused, and the walk goes on in the wind t
 test "the help explains wind" {
   expect answer(["help"]).contains("wind SIDE            start afresh in a north, east, south or")
 }
+
+test "a side is allowed however long its best route is" {
+  set_time_limit(120s)
+  var session = Session(8958, :large)
+  shown = session.respond(:change_wind(:north)).join("\n")
+  expect shown.contains("The shortest way takes 31 moves, and ruins the ox. A safe one takes 339.")
+
+  route = session.respond(:solve)[0].words().last() else panic("solve gives a route")
+  expect session.respond(commands.parse(route.trim_suffix(".")))
+    .join("\n")
+    .contains("dances into the festival after 339 moves.")
+}
+
+test "a shortest way with a wait added is a longer route, and may win" {
+  expect answer(["new 69"]).contains("The shortest way takes 13 moves")
+  expect answer(["new 69", "ffffrfffflfff"]).contains("The ox folds up")
+  expect answer(["new 69", "ffffrfffflfff", "restart", "ffffrffwfflfff"])
+    .contains("dances into the festival after 14 moves.")
+}

@@ -55,7 +55,11 @@ play 4823 shifting wbrlfrwwff hint 'undo 8' hint
 expect_line 'Try f (step east). The festival is 70 moves away.'
 play 3686 steady 'wind north'
 expect_line 'With rain from the north, no route is safe here. Nothing has changed.'
+play 8958 steady 'wind north'
+expect_line 'The shortest way takes 31 moves, and ruins the ox. A safe one takes 339.'
 
-# Millions of oxen are reached on the way to this route, each by hundreds of moves.
+# Millions of oxen are reached on the way to these routes. The second is the slowest hint known.
 play 691 steady 'wind south' lbfrwfwffwf hint
 expect_line 'Try l (face north). The festival is 772 moves away.'
+play 691 steady 'wind south' lbbbbbrrrlbbbbwwbbbbblffffrrbbbbbbbbw hint
+expect_line 'Try b (step east). The festival is 1,067 moves away.'
