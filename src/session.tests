@@ -1,3 +1,4 @@
+import tasks
 import ./moves { Pose }
 import ./pictures { bakery_street, drawn_town, gusty_street }
 import ./puzzle { Puzzle }
@@ -372,4 +373,20 @@ test "a shortest way with a wait added is a longer route, and may win" {
   expect answer(["new 69", "ffffrfffflfff"]).contains("The ox folds up")
   expect answer(["new 69", "ffffrfffflfff", "restart", "ffffrffwfflfff"])
     .contains("dances into the festival after 14 moves.")
+}
+
+// A test counts processor time in steps, so this limit is the same on any machine.
+test "a hint to undo comes within 3 seconds, where it's costly to be sure" {
+  set_time_limit(120s)
+  (lines, count) = each(
+    ("new 4641 large shifting; bwwlwwrfw", 1),
+    ("new 13898 large; wind west; bbbbblffffflrwfbbww", 1),
+    ("new 8072 large; wind south; fffffrrbbbbb", 1),
+    ("new 4823 large shifting; wbrlfrwwff", 8),
+  )
+
+  var session = Session(1, :small)
+  for line in lines.split(';') { _ = session.respond(commands.parse(line)) }
+  hint = tasks.isolated(limits: tasks.Limits { cpu: :total(3s) }, () => session.hint())
+  expect hint == "There's no safe way on from here. Type undo {count}."
 }

@@ -1,5 +1,8 @@
 #!/bin/sh
 # Gives the built program, $PROGRAM, the commands that cost it the most.
+#
+# `stet test` runs this on a development build, which is several times slower than the game, so it
+# checks only the answers and the memory. slow/limits.sh sets TIMED, to check the time too.
 set -eu
 
 if ! env time -f %M -o peak true; then
@@ -8,13 +11,15 @@ if ! env time -f %M -o peak true; then
 fi
 
 # play TOWN WIND LINE... types the lines in a large town, and leaves what's printed in `out`. The
-# whole game gets 300 MB, and $seconds of processor time, which other programs don't use up.
+# whole game gets 300 MB, and if it's timed, $seconds of processor time.
 play() {
   town=$1 wind=$2
   shift 2
   printf '%s\n' "$@" > in
-  (ulimit -t "$seconds"; env time -f %M -o peak "$PROGRAM" "$town" --size large --wind "$wind") \
-    < in > out || give_up "was stopped with code $?"
+  (
+    if [ "${TIMED:-}" ]; then ulimit -t "$seconds"; fi
+    env time -f %M -o peak "$PROGRAM" "$town" --size large --wind "$wind"
+  ) < in > out || give_up "was stopped with code $?"
   megabytes=$(($(cat peak) * 1024 / 1000000))
   [ "$megabytes" -lt 300 ] || give_up "took $megabytes MB"
 }
@@ -58,7 +63,9 @@ expect_line 'With rain from the north, no route is safe here. Nothing has change
 play 8958 steady 'wind north'
 expect_line 'The shortest way takes 31 moves, and ruins the ox. A safe one takes 339.'
 
-# Millions of oxen are reached on the way to these routes. The second is the slowest hint known.
+# Millions of oxen are reached on the way to these routes, which takes a development build too long.
+# The second is the slowest hint known.
+[ "${TIMED:-}" ] || exit 0
 play 691 steady 'wind south' lbfrwfwffwf hint
 expect_line 'Try l (face north). The festival is 772 moves away.'
 play 691 steady 'wind south' lbbbbbrrrlbbbbwwbbbbblffffrrbbbbbbbbw hint
