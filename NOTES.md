@@ -1,13 +1,7 @@
 # Notes
 
 ## Open questions about the spec
-- **What should `wind SIDE` do when that wind makes no puzzle?** The ticket has it start afresh from
-  any side. But in some winds a town can't be won, as town 3 (small) from the south, and in others a
-  shortest route wins, as in town 5 (medium) from the north. Rules 4, 5 and 7 forbid those, so today
-  the command is refused there, says why, and changes nothing. In towns 1 to 9,999, that's 24% of
-  the other sides in small towns, 51% in medium ones and 44% in large ones, and 11%, 26% and 22% of
-  those towns allow no other side. Keeping only towns that work in all four winds would give numbers
-  other towns, the ticket's 3 and 8 among them.
+None.
 
 ## Rules that must always hold
 1. A panel's dampness is a whole number that comes only from the rain and the drying that it has
@@ -27,6 +21,8 @@
    with `wind`, and that move's number, whatever I did or took back before.
 10. `wind` never changes the streets, the eaves, the ovens, the festival or where the ox starts.
 11. The same town and side always give the same puzzle, whatever I played or chose before.
+12. A hint says to undo only when there's no safe way on, however long.
+13. `wind` says that no route is safe only when none is, of any length.
 
 ## Other rules that a player would notice
 - When several routes tie for the shortest, all of them ruin the ox. A route's length is its number
@@ -41,19 +37,22 @@
 - Asking to undo more moves than were made changes nothing.
 - In a town's own wind, the best route always has more turns than the shortest one that was found,
   and is at most twice as long. In a medium or large town, it would be longer or impossible without
-  the ovens. A side that's chosen with `wind` needn't meet these, so its best route may be long:
-  339 moves against a shortest way of 31, in town 8958 (large) from the north.
+  the ovens. A side that's chosen with `wind` needn't meet these, and is allowed however long
+  its best route is: 339 moves against a shortest way of 31, in town 8958 (large) from the north.
 - A shifting town meets those rules under its forecast. Each of its winds blows for at least three
   moves of the best route, which would be longer or impossible if the first wind blew throughout.
 - A shifting wind never goes back to a side that it has left.
 - The wind's last change comes by move 15, since later ones make towns and hints slower. A shifting
   town's streets would also make a good steady town in its last wind, but they aren't those of the
   steady town with the same number.
-- A town is kept even if a shortest route wins once waits are added, as in town 69 (small).
+- A wait counts toward a route's length. So a shortest way with waits added is a longer route, and
+  may win, as in town 69 (small).
 - A number for which 10,000 layouts are all turned down gets town 1 of that size and kind of wind,
   without a word. None is known.
-- A hint may take a few seconds, because it rules out routes of every length before it says to undo.
-  So may `wind`, before it says that no route is safe.
+- A hint that says to undo should come within 3 seconds. One that names a move may take a few, and
+  so may `wind`. A game should run within 300 MB. No search gives up or guesses to meet those.
+- When several safe routes are quickest, `hint` and `solve` prefer f, b, l, r and w, in that order,
+  at the first move where they differ.
 - The wind's line, the map's arrows and the panels show the wind that the next move will get. After
   a win or a ruin, they show the last move's, and the line still lists the changes after that move.
 - The list of moves announces a new wind just before its first move, and not if that move is

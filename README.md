@@ -76,24 +76,28 @@ and `bbr bbbbbr bbbbll ffff` then wins.
 
 ## How long it takes
 These are seconds, for towns 1 to 9,999 of each size and kind. Each town was asked for three hints:
-at the start, after some random moves, and after some from part way along the best route. The
-typical hint is the one at the start. Other positions may be slower than the worst that was found.
+at the start, after some random moves, and after some from part way along the best route. A steady
+town was also tried from every side, with a hint after random moves in each that it allows. The
+typical hint takes under 0.01 s at every size.
 
-| Town             | Typical start | Worst start | Typical hint | Worst hint |
-|------------------|--------------:|------------:|-------------:|-----------:|
-| small, steady    |        < 0.01 |        0.03 |       < 0.01 |        1.0 |
-| small, shifting  |          0.01 |         0.2 |       < 0.01 |        0.4 |
-| medium, steady   |        < 0.01 |         0.3 |       < 0.01 |        1.5 |
-| medium, shifting |          0.05 |         1.6 |       < 0.01 |        2.6 |
-| large, steady    |          0.01 |         0.7 |       < 0.01 |        2.9 |
-| large, shifting  |          0.09 |         2.3 |         0.01 |        4.8 |
+| Town             | Typical start | Worst start | Worst hint to undo | Worst move hint | Worst wind |
+|------------------|--------------:|------------:|-------------------:|----------------:|-----------:|
+| small, steady    |        < 0.01 |        0.02 |                0.1 |             0.1 |        0.1 |
+| small, shifting  |          0.01 |         0.2 |                0.1 |             0.1 |            |
+| medium, steady   |        < 0.01 |         0.2 |                0.1 |             0.5 |        0.2 |
+| medium, shifting |          0.04 |         0.9 |                0.2 |             0.7 |            |
+| large, steady    |          0.01 |         0.5 |                0.5 |             0.9 |        0.6 |
+| large, shifting  |          0.06 |         1.2 |                0.2 |             1.2 |            |
 
-In large shifting towns, 99 in 100 starts and hints take under 0.8 s. The slowest hint, in town 4823
-after `wbrlfrwwff`, took 580 MB.
-
-`wind` was timed from every other side of those steady towns. In large ones, 99 in 100 take about
-0.1 s or less. The worst at any size took 1.8 s, and `wind north` in town 3686 (large) took 770 MB.
-The slowest of 2,300 hints in chosen winds took 3.7 s.
+The costliest of large towns 1 to 14,000, and of shifting ones to 5,100, were then searched for
+worse positions. These are the worst commands found, all in large towns. Others may be worse still.
+- **The slowest hint** takes 3.9 s, and finds a route of 1,067 moves: town 691, `wind south`,
+  `lbbbbbrrrlbbbbwwbbbbblffffrrbbbbbbbbw`, `hint`. The slowest in any other town takes 1.9 s: town
+  4641 (shifting), `bwlwwww`, `hint`.
+- **The slowest hint to undo** takes 0.5 s: town 5539, `wind east`, `rlwrffffffw`, `hint`.
+- **The slowest `wind`** takes 0.6 s: town 8072, `wind south`.
+- **The slowest start** takes 1.2 s: town 5989 (shifting).
+- **The most memory** is 35 MB: town 9121, `wind south`, `fff`, `hint`.
 
 ## What's proved
 **Moves.** A step moves the ox one square along its length, a turn faces it a quarter turn to that
@@ -133,12 +137,14 @@ route would be longer or impossible.
 **Choosing a wind.** A shifting town refuses every side. A steady town allows a side exactly when it
 can be won in that wind, but not by a shortest way, so it always allows the side that its wind is
 on. An allowed side starts the walk afresh in that wind, and every square, the start, the number and
-the size stay as they were. A refused side changes nothing. A side gives the same puzzle whatever
-was played or chosen before.
+the size stay as they were. A refused side changes nothing, and it's refused for having no safe
+route only when there's none, of any length. A side gives the same puzzle whatever was played or
+chosen before.
 
 **Hints.** Following the hints wins, from any position and in any wind. Each move that they give is
-the next of a quickest safe route. A hint says to undo only when there's no safe way on. That undo
-is allowed, leads to a place that can be won from, and takes back no more than it must.
+the next of a quickest safe route. A hint says to undo only when there's no safe way on, however
+long. That undo is allowed, leads to a place that can be won from, and takes back no more than it
+must.
 
 **No crashes or endless searches.** Given enough memory, the game always finishes making a town, and
 working out the answer to a line, without crashing. This rests on town 1 existing at each size and
@@ -148,8 +154,8 @@ in each kind of wind, and a test checks those six.
 - If the game finds no good town for a number, it gives town 1 instead. So every number is proved to
   get a good town, but not one of its own. That numbers do get their own, and keep them from one
   version to the next, is only tested.
-- They set no limit on time or memory. `hint` and `wind` consider routes of every length, which can
-  take seconds and hundreds of megabytes.
+- They set no limit on time or memory. `hint` and `wind` consider routes of every length, and what
+  that costs is only measured and tested.
 - They're about the moves and numbers behind the screen, and not its text. They take it as given
   which way each compass point lies on the map.
 
@@ -165,6 +171,10 @@ in each kind of wind, and a test checks those six.
 - That a shifting wind never goes back to a side that it has left, and has settled by move 15.
 - That a town has one festival and the right number of ovens, and is closed in by buildings.
 - That two towns, whose discarded layouts are costly to search in full, are made within 64 MB.
+- That four costly hints to undo come within 3 seconds, and that the games in test/limits.sh run
+  within 300 MB. In 30 large towns with the festival built over, the solver rules out every route
+  within 3 seconds, and a search in order of length stays within 16 MB.
 
 slow/many_towns.sh, which `stet test` doesn't run, plays `solve`'s route in 200 towns of each size
-and kind, and in every side that the steady ones allow.
+and kind, and in every side that the steady ones allow. slow/limits.sh times the costliest hints
+on the built game.
