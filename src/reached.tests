@@ -1,12 +1,12 @@
-import arrays
-
-type Damp = Int where 0 <= it <= 5
+type Damp = Int where 0 <= it < soaked
 data Arrival { is_turned: Bool, is_late: Bool, panels: [Damp; 6] }
 
 fn Arrival.ox(self) -> Ox {
+  var panels: [Dampness; 6] = [0; 6]
+  for i, dampness in @panels { panels[i] = dampness }
   Ox {
     pose: Pose { x: 0, y: 0, facing: if @is_turned { :north } else { :east } },
-    panels: arrays.map(@panels, dampness => Dampness(dampness)),
+    panels,
     clock: if @is_late { 2 } else { 1 },
   }
 }

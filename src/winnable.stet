@@ -15,7 +15,7 @@ fn is_lost(town: Town, start: Ox) -> Bool {
 // most of the wetter ones needless.
 //
 // It passes over the oxen in `lost`, and adds those that it reaches. If the answer is no, they're
-// all lost too, and the next call needn't try them again.
+// all lost too, and the next call needn't try them again. After a yes, throw `lost` away.
 pub fn is_winnable(town: Town, start: Ox, edit lost: Reached) -> Bool {
   proved require belongs_in(town, start), has_no_way_out(town, lost.oxen)
 
