@@ -71,3 +71,34 @@ test "wind without exactly one side is refused with advice, and changes nothing"
     expect game.stdout.replace(advice, "") == run_command("3", input: "lfff\nmap\n").stdout
   })
 }
+
+test "undo with two numbers isn't understood, and takes nothing back" with scenarios {
+  with_game(() => {
+    expect run_command("1", input: "bb\nundo 1 2\nhint\n").stdout
+      == run_command("1", input: "bb\n").stdout
+        + "I didn't follow that. Type moves such as ffrfl, or help.\n"
+        + "Try b (step south). The festival is 14 moves away.\n"
+  })
+}
+
+test "look, h and u print what map, help and undo do" with scenarios {
+  (alias, usual) = each(("look\n", "map\n"), ("h\n", "help\n"), ("bbb\nu 2\n", "bbb\nundo 2\n"))
+  with_game(() => {
+    expect run_command("1", input: alias) == run_command("1", input: usual)
+  })
+}
+
+test "q and exit end the game" with scenarios {
+  word = each("q", "exit")
+  with_game(() => {
+    game = run_command("1", input: "{word}\nhelp\n")
+    expect game.exit_code == 0 and game.stdout == run_command("1").stdout + "Good night.\n"
+  })
+}
+
+test "-s is short for --size" with scenarios {
+  with_game(() => {
+    game = run_command("5 -s medium")
+    expect game.stdout.contains("Town 5 (medium).") and game == run_command("5 --size medium")
+  })
+}

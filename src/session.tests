@@ -42,6 +42,13 @@ test "a refusal says what's in the way" {
   expect answer(["ffffff", "l"]).contains("the head would swing into an oven")
 }
 
+test "a line whose first move is blocked prints just the reason and the choices" {
+  expect answer(["new 51", "fw"]) == """
+    The ox can't step forward: an oven is in the way.
+    Move 1: b (step east), l (face south), w (wait)
+    """
+}
+
 // The ox has its back to a festival in column 1. A session needs a town that can be won, so the
 // street goes on east, past a bakery, to a second one.
 fn back_to_festival(hind_column: Size) -> Puzzle {
@@ -85,6 +92,17 @@ test "a win says whether it could have been quicker" {
   expect answer(["ffffffwwfwfffff"]).contains("after 15 moves.\nIt can be done in 14.")
 }
 
+test "a win drops the rest of its line" {
+  shown = answer(["new 1", "bbbblbbbbbllffffww"])
+  expect shown.lines()[17..20] == [
+    "  16 forward   2      0      1      1      0      4+",
+    "This walk is over.",
+    "Moves not made: ww",
+  ]
+
+  expect shown.contains("dances into the festival after 16 moves.")
+}
+
 test "undo and restart bring back the earlier scene" {
   expect answer(["fff", "undo 2"]) == "Took back 2 moves.\n\n" + answer(["f", "map"])
   expect answer(["fff", "restart"]) == "Took back 3 moves.\n\n" + answer(["map"])
@@ -98,6 +116,23 @@ test "hints, and the whole answer" {
   expect answer(["fffffffffff", "hint"]) == "There's no safe way on from here. Type undo 2."
   expect answer(["ffffffwfwfffff", "hint"]) == "The ox is already at the festival."
   expect answer(["ff", "solve"]) == "From the start, a quickest safe route is fffffffbffffff."
+}
+
+test "after a win is undone, a hint names the last move" {
+  expect answer(["new 1", "bbbbl bbbbb llffff", "undo", "hint"])
+    == "Try f (step east). The festival is 1 move away."
+}
+
+test "where two routes tie, a hint prefers l to r" {
+  expect answer(["new 21", "lbbbblbbbb", each("llffff", "rrffff")]).contains("Drums!")
+  expect answer(["new 21", "lbbbblbbbb", "hint"])
+    == "Try l (face south). The festival is 6 moves away."
+}
+
+test "where two routes tie, solve prefers b to r" {
+  expect answer(["new 159", each("bbbbbrffffrffff", "rffffrfffffffff")])
+    .contains("dances into the festival after 15 moves.")
+  expect answer(["new 159", "solve"]) == "From the start, a quickest safe route is bbbbbrffffrffff."
 }
 
 test "a hint to go a long way back can be typed just as it's shown" {
