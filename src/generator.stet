@@ -5,7 +5,7 @@ import ./layout { Scale }
 import ./moves { Move, Pose, Route }
 import ./ox { Ox }
 import ./puzzle { Puzzle }
-import ./routes
+import ./shortest { shortest_way }
 import ./solver
 import ./town { Square, Tile, Town }
 
@@ -28,7 +28,7 @@ pub fn generate(
   // No search spends time or memory on routes that are too long for the town to be kept.
   claim solver.is_winnable never called
   claim before solver.Search.expand(_, _, from) {
-    last routes.shortest returned some(way) and from.route.size <= 2 * way.size
+    last shortest_way returned some(way) and from.route.size <= 2 * way.size
   }
 
   first_worth_playing(number, scale, wind, layouts) else spare(scale, wind)

@@ -3,6 +3,7 @@
 import ./moves { Move, Pose, Route }
 import ./ox { Ox }
 import ./routes
+import ./shortest { shortest_way }
 import ./solver
 import ./town { Direction, Town }
 
@@ -42,7 +43,7 @@ pub fn Puzzle.of(town: Town, start: Pose) -> Puzzle? {
       and can_be_won_briskly(town, start))
 
   if not start.fits(town) or start.has_hind_on_festival(town) { return none }
-  shortest = try routes.shortest(town, start)
+  shortest = try shortest_way(town, start)
   best = try solver.best_route(town, Ox { pose: start }, max_moves: 2 * shortest.size)
   if best.size <= shortest.size { return none }
   Puzzle { town, start, shortest, best }

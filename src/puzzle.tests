@@ -16,7 +16,7 @@ test "a town is refused if only one of two shortest routes ruins the ox" {
   // Two festivals lie equally far away, one to each side.
   middle = Pose { x: 8, y: 1, facing: :north }
   (lined, bare) = ("#######...#######", "*...............*")
-  expect routes.shortest(drawn_town("{lined} {bare}"), middle)?.size == 8
+  expect shortest_way(drawn_town("{lined} {bare}"), middle)?.size == 8
   expect solver.best_route(drawn_town("{lined} {bare}"), Ox { pose: middle }) is none
 
   town = drawn_town("{lined} {each("*======.........*", "*.........======*")}")
