@@ -5,6 +5,7 @@ import ./layout { Scale }
 import ./moves { Move, Pose, Route }
 import ./ox { Ox }
 import ./puzzle { Puzzle }
+import ./routes
 import ./shortest { shortest_way }
 import ./solver
 import ./town { Square, Tile, Town }
@@ -125,7 +126,7 @@ spec fn is_worth_playing(puzzle: Puzzle, scale: Scale) -> Bool {
   best_turns > shortest.count_of(:left) + shortest.count_of(:right)
     and best.size <= 2 * shortest.size
     and (scale is :small or every route: Route {
-      if solver.wins(without_ovens(puzzle.town), Ox { pose: puzzle.start }, route.moves) {
+      if routes.wins(without_ovens(puzzle.town), Ox { pose: puzzle.start }, route.moves) {
         route.moves.size > best.size
       }
     })
@@ -141,7 +142,7 @@ spec fn has_its_wind(puzzle: Puzzle, scale: Scale, wind: WindKind) -> Bool {
   town.shifts.size == (if scale is :small { 1 } else { 2 })
     and forecasts.has_fair_spells(town, puzzle.best.size)
     and every route: Route {
-      if solver.wins(unshifted, Ox { pose: puzzle.start }, route.moves) {
+      if routes.wins(unshifted, Ox { pose: puzzle.start }, route.moves) {
         route.moves.size > puzzle.best.size
       }
     }

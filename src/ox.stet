@@ -1,6 +1,9 @@
 // The ox's panels, and what the rain and the ovens do to them.
 import ./moves { Move, Pose }
+import ./routes { followed }
 import ./town { Direction, MoveNumber, Square, Town }
+
+part proofs/ox
 
 pub const soaked = 6  // A panel that's this damp is soaked through.
 pub const oven_drying = 2

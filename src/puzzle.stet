@@ -16,9 +16,9 @@ pub type Puzzle {
   claim @start.fits(@town) and not @start.has_hind_on_festival(@town)
 
   // A safe route exists, and `best` is the quickest.
-  claim solver.wins(@town, Ox { pose: @start }, @best)
+  claim routes.wins(@town, Ox { pose: @start }, @best)
   claim every route: List<Move> {
-    if solver.wins(@town, Ox { pose: @start }, route) { route.size >= @best.size }
+    if routes.wins(@town, Ox { pose: @start }, route) { route.size >= @best.size }
   }
 
   // The festival can be reached in fewer moves than that, and no way is shorter than `shortest`.
@@ -69,7 +69,7 @@ pub fn Puzzle.in_wind(self, side: Direction) -> Puzzle {
   claim (fails :has_forecast) == not @town.shifts.is_empty()
   claim if @town.shifts.is_empty() {
     (fails :no_safe_route)
-      == not solver.can_win(Town { rows: @town.rows, first_wind: side }, Ox { pose: @start })
+      == not routes.can_win(Town { rows: @town.rows, first_wind: side }, Ox { pose: @start })
   }
 
   if not @town.shifts.is_empty() { fail WindRefusal.has_forecast }
@@ -81,16 +81,16 @@ pub fn Puzzle.in_wind(self, side: Direction) -> Puzzle {
   }
 
   prove every route: List<Move> {
-    if solver.wins(town, Ox { pose: @start }, route) { solver.can_win(town, Ox { pose: @start }) }
+    if routes.wins(town, Ox { pose: @start }, route) { routes.can_win(town, Ox { pose: @start }) }
   } by {
-    solver.shows_it_can_win(town, Ox { pose: @start }, Route { moves: route })
+    routes.shows_it_can_win(town, Ox { pose: @start }, Route { moves: route })
   }
 
   best = solver.best_route(town, Ox { pose: @start }) else fail WindRefusal.no_safe_route
   if best.size <= @shortest.size { fail WindRefusal.shortest_is_safe }
   prove routes.arrives(town, @start, @shortest)
   prove every route: List<Move> {
-    if solver.wins(town, Ox { pose: @start }, route) { route.size >= best.size }
+    if routes.wins(town, Ox { pose: @start }, route) { route.size >= best.size }
   }
 
   Puzzle { town, start: @start, shortest: @shortest, best }
@@ -121,9 +121,9 @@ fn if_allowed(puzzle: Puzzle, side: Direction) -> Puzzle? {
 
 // There's a route that wins, and there's a way to the festival that's shorter than any that does.
 spec fn needs_a_detour(town: Town, start: Pose) -> Bool {
-  any route: List<Move> { solver.wins(town, Ox { pose: start }, route) } and any way: List<Move> {
+  any route: List<Move> { routes.wins(town, Ox { pose: start }, route) } and any way: List<Move> {
     routes.arrives(town, start, way) and every route: List<Move> {
-      if solver.wins(town, Ox { pose: start }, route) { route.size > way.size }
+      if routes.wins(town, Ox { pose: start }, route) { route.size > way.size }
     }
   }
 }
@@ -131,7 +131,7 @@ spec fn needs_a_detour(town: Town, start: Pose) -> Bool {
 // Some route that wins is at most twice as long as any way to the festival.
 spec fn can_be_won_briskly(town: Town, start: Pose) -> Bool {
   any route: List<Move> {
-    solver.wins(town, Ox { pose: start }, route) and every way: List<Move> {
+    routes.wins(town, Ox { pose: start }, route) and every way: List<Move> {
       if routes.arrives(town, start, way) { route.size <= 2 * way.size }
     }
   }
@@ -143,7 +143,7 @@ pub proof fn no_shortest_route_wins(puzzle: Puzzle, route: List<Move>) {
     if routes.arrives(puzzle.town, puzzle.start, other) { route.size <= other.size }
   }
 
-  claim not solver.wins(puzzle.town, Ox { pose: puzzle.start }, route)
+  claim not routes.wins(puzzle.town, Ox { pose: puzzle.start }, route)
 }
 
 // "The shortest way takes N moves, and ruins the ox" is true of every way that takes N moves.
@@ -156,7 +156,7 @@ pub proof fn every_shortest_route_ruins(puzzle: Puzzle, route: List<Move>) {
 
 spec fn is_ruined_on(town: Town, start: Ox, route: [Move]) -> Bool {
   any made in 0..=route.size {
-    solver.followed(town, start, route[..made]) is some(ox) and ox.is_ruined()
+    routes.followed(town, start, route[..made]) is some(ox) and ox.is_ruined()
   }
 }
 
@@ -164,7 +164,7 @@ spec fn is_ruined_on(town: Town, start: Ox, route: [Move]) -> Bool {
 proof fn only_ruin_stops_it(town: Town, start: Ox, route: [Move]) {
   claim if routes.walked(town, start.pose, route) is some(pose) {
     is_ruined_on(town, start, route)
-      or (solver.followed(town, start, route) is some(ox)
+      or (routes.followed(town, start, route) is some(ox)
         and ox.pose == pose
         and not ox.is_ruined())
   }
@@ -175,7 +175,7 @@ proof fn only_ruin_stops_it(town: Town, start: Ox, route: [Move]) {
 // The route that's given away, whose length is announced, never puts the hind end on the festival.
 pub proof fn best_enters_head_first(puzzle: Puzzle, made: Size) {
   require made <= puzzle.best.size
-  claim if solver.followed(puzzle.town, Ox { pose: puzzle.start }, puzzle.best[..made])
+  claim if routes.followed(puzzle.town, Ox { pose: puzzle.start }, puzzle.best[..made])
       is some(ox) {
     not ox.pose.has_hind_on_festival(puzzle.town)
   }

@@ -1,71 +1,11 @@
 // Finds the quickest route that brings the ox to the festival in one piece.
 import ./moves { Move, Pose, Route, pose_count, pose_number }
-import ./ox { Ox, is_weathered }
+import ./ox { Ox }
 import ./reached { Reached, is_matched, is_no_worse }
+import ./routes { can_win, followed, wins }
 import ./town { Town }
 
 part winnable, proofs/solver_ends, proofs/winnable
-
-// The ox at the end of a route, or none if the route is blocked or goes on after the ox is ruined.
-pub spec fn followed(town: Town, start: Ox, route: [Move]) -> Ox? {
-  move = route.last() else return start
-  ox = try followed(town, start, route[..route.size - 1])
-  ox.after(town, move)
-}
-
-pub spec fn wins(town: Town, start: Ox, route: [Move]) -> Bool {
-  followed(town, start, route) is some(ox) and ox.has_won(town)
-}
-
-pub spec fn can_win(town: Town, start: Ox) -> Bool {
-  any route: Route { wins(town, start, route.moves) }
-}
-
-// A route can be followed by making its first move, and then following the rest.
-pub proof fn first_then_rest(town: Town, start: Ox, route: [Move]) {
-  require route.size > 0
-  claim if start.after(town, route[0]) is some(next) {
-    followed(town, start, route) == followed(town, next, route[1..])
-  } else {
-    followed(town, start, route) is none
-  }
-
-  if route.size > 1 { first_then_rest(town, start, route[..route.size - 1]) }
-}
-
-// "The forecast is always true": whatever came before it, a route's last move gets its number's
-// wind.
-pub proof fn forecast_is_true(town: Town, start: Pose, route: [Move]) {
-  claim if followed(town, Ox { pose: start }, route) is some(ox) {
-    ox.clock == min(route.size + 1, town.settles_on())
-  }
-
-  claim if 0 < route.size <= Int.max_value()
-      and followed(town, Ox { pose: start }, route[..route.size - 1]) is some(before)
-      and followed(town, Ox { pose: start }, route) is some(after) {
-    is_weathered(before, after, town, town.wind_on(route.size))
-  }
-
-  if route.size > 0 { forecast_is_true(town, start, route[..route.size - 1]) }
-}
-
-// No move gets a lost ox out of trouble.
-pub proof fn lost_stays_lost(town: Town, start: Ox, move: Move) {
-  claim if start.after(town, move) is some(next) and can_win(town, next) { can_win(town, start) }
-
-  if start.after(town, move) is some(next) {
-    prove every rest: Route {
-      if wins(town, next, rest.moves) { can_win(town, start) }
-    } by {
-      first_then_rest(town, start, [move] + rest.moves)
-    }
-  }
-}
-
-pub proof fn shows_it_can_win(town: Town, start: Ox, route: Route) {
-  require wins(town, start, route.moves)
-  claim can_win(town, start)
-}
 
 data Visit { ox: Ox, route: List<Move> }
 
@@ -163,7 +103,7 @@ pub fn best_route(town: Town, start: Ox, max_moves: Int? = none) -> List<Move>? 
 
   if start.is_ruined() {
     prove every other: Route { not wins(town, start, other.moves) } by {
-      stays_ruined(town, start, other.moves)
+      routes.stays_ruined(town, start, other.moves)
     }
 
     return none
@@ -271,13 +211,6 @@ proof fn advances(town: Town, start: Ox, earlier: [Visit], later: [Visit], at: I
   require every i in earlier.size..later.size { is_step(town, earlier[at], later[i]) }
   require is_expanded(town, later, earlier[at]), not earlier[at].ox.pose.has_arrived(town)
   claim is_searched(town, start, later, at + 1)
-}
-
-proof fn stays_ruined(town: Town, start: Ox, route: [Move]) {
-  require start.is_ruined()
-  claim followed(town, start, route) is none or followed(town, start, route) == start
-
-  if route.size > 0 { stays_ruined(town, start, route[..route.size - 1]) }
 }
 
 // An ox that starts drier stays drier, so the search loses nothing by passing over the wetter one.

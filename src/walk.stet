@@ -3,7 +3,8 @@ import ./moves { Move, Route }
 import ./ox { Ox, Panel, is_weathered }
 import ./puzzle { Puzzle }
 import ./reached { Reached }
-import ./solver { can_win, followed, wins }
+import ./routes { can_win, followed, wins }
+import ./solver
 import ./town { Square, Town }
 
 part proofs/walk
@@ -114,7 +115,7 @@ pub fn Walk.hint(self) -> Hint {
 
   // The start can be won, so go back to the last ox that could. The searches share what they rule
   // out, so however long the walk is, they don't cover any ground twice.
-  proof solver.shows_it_can_win(@puzzle.town, @trail[0], Route { moves: @puzzle.best })
+  proof routes.shows_it_can_win(@puzzle.town, @trail[0], Route { moves: @puzzle.best })
   var alive = @route.size - 1, lost = Reached.new()
   while not solver.is_winnable(@puzzle.town, @trail[alive], edit lost) {
     // Every later ox is lost, so taking back fewer moves wouldn't do.

@@ -46,9 +46,9 @@ pub fn is_winnable(town: Town, start: Ox, edit lost: Reached) -> Bool {
       invariant waiting.items().size - lost.oxen.size == backlog
 
       next = ox.after(town, move) else continue
-      proof lost_stays_lost(town, ox, move)
+      proof routes.lost_stays_lost(town, ox, move)
       if next.has_won(town) {
-        proof shows_it_can_win(town, next, Route { moves: [] })
+        proof routes.shows_it_can_win(town, next, Route { moves: [] })
         return true
       }
 

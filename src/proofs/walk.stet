@@ -64,7 +64,7 @@ proof fn rest_is_quickest(town: Town, start: Ox, route: [Move]) {
     prove every other: Route {
       if wins(town, next, other.moves) { route.size - 1 <= other.moves.size }
     } by {
-      solver.first_then_rest(town, start, [route[0]] + other.moves)
+      routes.first_then_rest(town, start, [route[0]] + other.moves)
     }
   }
 }
