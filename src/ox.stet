@@ -1,5 +1,5 @@
 // The ox's panels, and what the rain and the ovens do to them.
-import ./moves { Move, Pose }
+import ./moves { Move, Pose, pose_count, pose_number }
 import ./routes { followed }
 import ./town { Direction, MoveNumber, Square, Town }
 
@@ -141,4 +141,9 @@ spec fn change(town: Town, wind: Direction, pose: Pose, panel: Panel) -> Int {
   is_wetted = is_windward and town.tile(Square { x, y }) != :eaves
   is_dried = town.tile(Square { x: x + out_x, y: y + out_y }) == :oven
   (if is_wetted { 1 } else { 0 }) - (if is_dried { 2 } else { 0 })
+}
+
+// The ox stands on clear ground, and its clock hasn't run past the forecast.
+pub spec fn belongs_in(town: Town, ox: Ox) -> Bool {
+  ox.pose.fits(town) and ox.clock <= town.settles_on()
 }

@@ -1,7 +1,9 @@
 // The oxen that a search has reached. It can pass over any other that's no better than one of them.
-import ./moves { Pose }
-import ./ox { Dampness, Ox, soaked }
-import ./town { MoveNumber }
+import ./moves { Move, Pose }
+import ./ox { Dampness, Ox, belongs_in, ox_count, ox_number, soaked }
+import ./town { MoveNumber, Town }
+
+part proofs/reached
 
 // Two oxen can be compared only if they stand alike, and have the same weather ahead of them. Until
 // the wind has settled, one that got there sooner may be worse off.

@@ -1,5 +1,6 @@
 import tasks
 import ./generator
+import ./moves { Pose }
 import ./pictures { drawn_town }
 import ./town { Direction, Shift, Tile }
 
