@@ -142,15 +142,3 @@ fn haunch_bit(left: Dampness, right: Dampness) -> u64 { u64(1) << (8 * left + ri
 fn haunch_bits_from(left: Dampness, right: Dampness) -> u64 {
   (u64(u8(0xff) <<% right) * 0x0101_0101_0101_0101) <<% (8 * left)
 }
-
-proof fn sets_the_wetter_bits(
-  bits: u64,
-  left: Dampness,
-  right: Dampness,
-  other_left: Dampness,
-  other_right: Dampness,
-) {
-  claim (((bits | haunch_bits_from(left, right)) & haunch_bit(other_left, other_right)) != 0)
-    == ((bits & haunch_bit(other_left, other_right)) != 0
-      or (left <= other_left and right <= other_right))
-}

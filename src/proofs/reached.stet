@@ -16,3 +16,15 @@ pub proof fn drier_stays_drier(town: Town, drier: Ox, wetter: Ox, move: Move) {
     drier.after(town, move) is some(dry) and is_no_worse(dry, wet)
   }
 }
+
+proof fn sets_the_wetter_bits(
+  bits: u64,
+  left: Dampness,
+  right: Dampness,
+  other_left: Dampness,
+  other_right: Dampness,
+) {
+  claim (((bits | haunch_bits_from(left, right)) & haunch_bit(other_left, other_right)) != 0)
+    == ((bits & haunch_bit(other_left, other_right)) != 0
+      or (left <= other_left and right <= other_right))
+}
