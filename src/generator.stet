@@ -9,6 +9,7 @@ import ./routes
 import ./shortest { shortest_way }
 import ./solver
 import ./town { Square, Tile, Town }
+import ./winnable
 
 // About one layout in 30 is kept, or one in 60 for a shifting wind, so no number is expected to
 // need this many.
@@ -27,7 +28,7 @@ pub fn generate(
   claim is_worth_playing(result, scale) and has_its_wind(result, scale, wind)
 
   // No search spends time or memory on routes that are too long for the town to be kept.
-  claim solver.is_winnable never called
+  claim winnable.finds_a_win never called
   claim before solver.Search.expand(_, _, from) {
     last shortest_way returned some(way) and from.route.size <= 2 * way.size
   }

@@ -1,11 +1,12 @@
 // Finds the quickest route that brings the ox to the festival in one piece.
 import ./moves { Move, Route }
 import ./ox { Ox, belongs_in, ox_count }
-import ./reached { Reached, drier_stays_drier, is_bounded, is_matched, is_no_worse }
+import ./reached { Reached, drier_stays_drier, is_bounded, is_no_worse }
 import ./routes { can_win, followed, wins }
 import ./town { Town }
+import ./winnable { is_winnable }
 
-part winnable, proofs/solver, proofs/winnable
+part proofs/solver
 
 data Visit { ox: Ox, route: List<Move> }
 
@@ -133,7 +134,7 @@ pub fn best_route(town: Town, start: Ox, max_moves: Int? = none) -> List<Move>? 
 
     if max_moves is none and until_long > 0 {
       until_long -= 1
-      if until_long == 0 and is_lost(town, start) { return none }
+      if until_long == 0 and not is_winnable(town, start) { return none }
     }
 
     spec before = search.visits

@@ -96,32 +96,6 @@ test "in any town and wind, routes of every length are ruled out within 3 second
   }
 }
 
-test "it's winnable exactly when a search in order of length finds a route" (
-  number: u8,
-  side: Direction,
-  blunders: List<Move>,
-) {
-  puzzle = generator.generate(number, :small, each(:steady, :shifting))
-  town = Town { ..puzzle.town, first_wind: side }
-  var trail: List<Ox> = [Ox { pose: puzzle.start }], lost = Reached.new()
-  for move in blunders {
-    if trail[trail.size - 1].after(town, move) is some(next) { trail.push(next) }
-  }
-
-  for ox in reverse trail {
-    // With a limit, however high, `best_route` never asks `is_winnable`.
-    has_route = best_route(town, ox, max_moves: Int.max_value()) is not none
-    expect is_lost(town, ox) != has_route
-    expect is_winnable(town, ox, edit lost) == has_route
-    if has_route { break }
-  }
-}
-
-test "an ox at the festival is winnable unless it's ruined" {
-  expect not is_lost(drawn_town(".*"), Ox { ..dry_ox, panels: [5; 6] })
-  expect is_lost(drawn_town(".*"), Ox { ..dry_ox, panels: [6, 0, 0, 0, 0, 0] })
-}
-
 // A limit on moves keeps `best_route` from stopping early, so it goes through all the oxen that it
 // would if the festival were far away.
 test "in any town, a search in order of length stays within 16 MB" {

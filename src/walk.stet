@@ -2,10 +2,10 @@
 import ./moves { Move, Route }
 import ./ox { Ox, Panel, is_weathered }
 import ./puzzle { Puzzle }
-import ./reached { Reached }
 import ./routes { can_win, followed, wins }
 import ./solver
 import ./town { Square, Town }
+import ./winnable { find_last_winnable }
 
 part proofs/walk
 
@@ -113,18 +113,11 @@ pub fn Walk.hint(self) -> Hint {
 
   if solver.best_route(@puzzle.town, @ox()) is some(route) { return :go_on(route) }
 
-  // The start can be won, so go back to the last ox that could. The searches share what they rule
-  // out, so however long the walk is, they don't cover any ground twice.
+  // The start can be won, so go back to the last ox that could.
   proof routes.shows_it_can_win(@puzzle.town, @trail[0], Route { moves: @puzzle.best })
-  var alive = @route.size - 1, lost = Reached.new()
-  while not solver.is_winnable(@puzzle.town, @trail[alive], edit lost) {
-    // Every later ox is lost, so taking back fewer moves wouldn't do.
-    invariant every made in alive + 1..=@route.size { not can_win(@puzzle.town, @trail[made]) }
-
-    alive -= 1
-  }
-
-  :take_back(@route.size - alive)
+  earlier = @trail[..@route.size]
+  moves_kept = find_last_winnable(@puzzle.town, earlier) else panic("the start can be won")
+  :take_back(@route.size - moves_kept)
 }
 
 // Was there still a way to win when only this many of the moves had been made?

@@ -1,6 +1,6 @@
-// Why `is_winnable` misses no route, however long: it says no only once every move from the oxen
+// Why `finds_a_win` misses no route, however long: it says no only once every move from the oxen
 // that it has reached leads back among them.
-part of solver
+part of winnable
 
 pub spec fn has_no_way_out(town: Town, oxen: [Ox]) -> Bool { is_explored(town, oxen, [], none) }
 
