@@ -101,13 +101,15 @@ fn turns(route: [Move]) -> Int {
 // Would the best route be longer, or gone, if the first wind blew throughout?
 fn rewards_the_forecast(puzzle: Puzzle) -> Bool {
   steady_town = Town { ..puzzle.town, shifts: [] }
-  solver.best_route(steady_town, Ox { pose: puzzle.start }, max_moves: puzzle.best.size) is none
+  solver.best_route_within(steady_town, Ox { pose: puzzle.start }, max_moves: puzzle.best.size)
+    is none
 }
 
 // Would the best route be longer, or gone, if the ovens were cold?
 fn rewards_an_oven(puzzle: Puzzle) -> Bool {
   cold_town = without_ovens(puzzle.town)
-  solver.best_route(cold_town, Ox { pose: puzzle.start }, max_moves: puzzle.best.size) is none
+  solver.best_route_within(cold_town, Ox { pose: puzzle.start }, max_moves: puzzle.best.size)
+    is none
 }
 
 fn without_ovens(town: Town) -> Town {

@@ -80,7 +80,8 @@ test "numbers get shifting towns of their own, which meet the rules on forecasts
   expect town.shifts.size == spells.size - 1
 
   unshifted = Town { rows: town.rows, first_wind: town.wind_on(1) }
-  expect solver.best_route(unshifted, Ox { pose: puzzle.start }, max_moves: best.size) is none
+  expect solver.best_route_within(unshifted, Ox { pose: puzzle.start }, max_moves: best.size)
+    is none
 }
 
 test "a forecast has to make the best route quicker" {

@@ -46,7 +46,7 @@ pub fn Puzzle.of(town: Town, start: Pose) -> Puzzle? {
 
   if not start.fits(town) or start.has_hind_on_festival(town) { return none }
   shortest = try shortest_way(town, start)
-  best = try solver.best_route(town, Ox { pose: start }, max_moves: 2 * shortest.size)
+  best = try solver.best_route_within(town, Ox { pose: start }, max_moves: 2 * shortest.size)
   if best.size <= shortest.size { return none }
   Puzzle { town, start, shortest, best }
 }

@@ -17,8 +17,8 @@ test "five steps with one side to the wind are safe, and six aren't" {
 
 test "a route may be as long as the limit, and no longer" {
   town = drawn_town("......*")
-  expect spelled(best_route(town, dry_ox, max_moves: 5)) == "fffff"
-  expect best_route(town, dry_ox, max_moves: each(4, 0, -1)) is none
+  expect spelled(best_route_within(town, dry_ox, max_moves: 5)) == "fffff"
+  expect best_route_within(town, dry_ox, max_moves: each(4, 0, -1)) is none
 }
 
 test "eaves stretch a route" {
@@ -76,7 +76,8 @@ test "under any forecast, it's as quick as trying every route" (
   ]
 
   town = drawn_town(each("==.........*", "==...=......* ####O########"), winds[0], shifts)
-  expect best_route(town, dry_ox, max_moves: 16)?.size == fewest_moves_by_trying_all(town, 16)
+  expect best_route_within(town, dry_ox, max_moves: 16)?.size
+    == fewest_moves_by_trying_all(town, 16)
 }
 
 // With the festival built over, a search can't stop early. That makes any town a hard one.
@@ -96,12 +97,16 @@ test "in any town and wind, routes of every length are ruled out within 3 second
   }
 }
 
-// A limit on moves keeps `best_route` from stopping early, so it goes through all the oxen that it
-// would if the festival were far away.
+// This never asks `is_winnable`, so it can check that function's answers. And before it says no, it
+// goes through all the oxen that it would if the festival were far away.
+pub fn has_route_by_length_alone(town: Town, start: Ox) -> Bool {
+  search_by_length(town, start, max_moves: none, asks_if_winnable: false) is not none
+}
+
 test "in any town, a search in order of length stays within 16 MB" {
   set_time_limit(120s)
   puzzle = generator.generate(each(1..=30), :large)
   (town, start) = (without_festival(puzzle.town), Ox { pose: puzzle.start })
   limits = tasks.Limits { memory: 16 << 20 }
-  expect tasks.isolated(limits: limits, () => best_route(town, start, Int.max_value())) is none
+  expect not tasks.isolated(limits: limits, () => has_route_by_length_alone(town, start))
 }

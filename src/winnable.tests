@@ -1,13 +1,8 @@
 import ./generator
 import ./moves { Pose }
 import ./pictures { drawn_town }
-import ./solver
+import ./solver { has_route_by_length_alone }
 import ./town { Direction }
-
-// With a limit, however high, `best_route` never asks `is_winnable`.
-fn has_route(town: Town, ox: Ox) -> Bool {
-  solver.best_route(town, ox, max_moves: Int.max_value()) is not none
-}
 
 test "it's winnable exactly when a search in order of length finds a route" (
   number: u8,
@@ -21,7 +16,7 @@ test "it's winnable exactly when a search in order of length finds a route" (
     if trail[trail.size - 1].after(town, move) is some(next) { trail.push(next) }
   }
 
-  last = trail.find_last_where(ox => has_route(town, ox))
+  last = trail.find_last_where(ox => has_route_by_length_alone(town, ox))
   expect trail.find_last_where(ox => is_winnable(town, ox)) == last
   expect find_last_winnable(town, trail) == last
 }
