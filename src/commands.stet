@@ -17,7 +17,7 @@ pub type Command =
   | quit
 
 // What's left out is carried over from the town that's being played.
-pub data NewTown { number: Int? = none, scale: Scale? = none, wind: WindKind? = none }
+pub data NewTown { number: Int? = none, scale: Scale? = none, wind_kind: WindKind? = none }
 
 pub table Mistake | advice: Str {
   unknown         | "I didn't follow that. Type moves such as ffrfl, or help."
@@ -80,8 +80,8 @@ fn parse_new_town(words: [Str]) -> NewTown {
       wanted.number = number
     } else if wanted.scale is none and Scale.from_name(word) is some(scale) {
       wanted.scale = scale
-    } else if wanted.wind is none and WindKind.from_name(word) is some(wind) {
-      wanted.wind = wind
+    } else if wanted.wind_kind is none and WindKind.from_name(word) is some(wind_kind) {
+      wanted.wind_kind = wind_kind
     } else {
       fail Mistake.bad_new_town
     }

@@ -14,9 +14,9 @@ test "the other commands" {
   expect parse("?") == :help and parse("QUIT") == :quit
   expect parse("new") == :new_town(NewTown {})
   expect parse("new large 7") == :new_town(NewTown { number: 7, scale: :large })
-  expect parse("new steady") == :new_town(NewTown { wind: :steady })
+  expect parse("new steady") == :new_town(NewTown { wind_kind: :steady })
   expect parse(each("new 7 large shifting", "new Shifting 7 large", "new large shifting 7"))
-    == :new_town(NewTown { number: 7, scale: :large, wind: :shifting })
+    == :new_town(NewTown { number: 7, scale: :large, wind_kind: :shifting })
 }
 
 test "wind takes exactly one side, in either case" {

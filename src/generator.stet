@@ -20,12 +20,12 @@ const forecasts_per_layout = 3
 pub fn generate(
   number: Int,
   scale: Scale,
-  wind: WindKind = :steady,
+  wind_kind: WindKind = :steady,
   layouts: Size = max_layouts,
 ) -> Puzzle {
   claim terminates
   claim never panics except [spare]
-  claim is_worth_playing(result, scale) and has_its_wind(result, scale, wind)
+  claim is_worth_playing(result, scale) and has_its_wind(result, scale, wind_kind)
 
   // No search spends time or memory on routes that are too long for the town to be kept.
   claim winnable.finds_a_win never called
@@ -33,24 +33,24 @@ pub fn generate(
     last shortest_way returned some(way) and from.route.size <= 2 * way.size
   }
 
-  first_worth_playing(number, scale, wind, layouts) else spare(scale, wind)
+  first_worth_playing(number, scale, wind_kind, layouts) else spare(scale, wind_kind)
 }
 
 // A number that runs out of layouts gets town 1. This has only six inputs, and a test tries them.
-fn spare(scale: Scale, wind: WindKind) -> Puzzle {
-  first_worth_playing(1, scale, wind, max_layouts) else panic("town 1 is found at every size")
+fn spare(scale: Scale, wind_kind: WindKind) -> Puzzle {
+  first_worth_playing(1, scale, wind_kind, max_layouts) else panic("town 1 is found at every size")
 }
 
-fn first_worth_playing(number: Int, scale: Scale, wind: WindKind, layouts: Size) -> Puzzle? {
+fn first_worth_playing(number: Int, scale: Scale, wind_kind: WindKind, layouts: Size) -> Puzzle? {
   claim if result is some(puzzle) {
-    is_worth_playing(puzzle, scale) and has_its_wind(puzzle, scale, wind)
+    is_worth_playing(puzzle, scale) and has_its_wind(puzzle, scale, wind_kind)
   }
 
-  var rng = random.stream(number, Int(wind) * Scale.all.size + Int(scale))
+  var rng = random.stream(number, Int(wind_kind) * Scale.all.size + Int(scale))
   for _ in 0..layouts {
     candidate = layout.random_layout(edit rng, scale)
     steady = if_worth_playing(candidate.town, candidate.start, scale) else continue
-    if wind is :steady { return steady }
+    if wind_kind is :steady { return steady }
     if with_shifting_wind(edit rng, steady, scale) is some(shifting) { return shifting }
   }
 
@@ -67,7 +67,7 @@ fn with_shifting_wind(edit rng: Rng, steady: Puzzle, scale: Scale) -> Puzzle? {
   // Whatever the wind, the best route is longer than the shortest.
   moves = steady.shortest.size + 1
   for _ in 0..forecasts_per_layout {
-    town = try forecasts.with_earlier_winds(edit rng, steady.town, scale.shifts, moves)
+    town = try forecasts.with_earlier_winds(edit rng, steady.town, scale.shift_count, moves)
     puzzle = if_worth_playing(town, steady.start, scale) else continue
     if rewards_the_forecast(puzzle) { return puzzle }
   }
@@ -137,9 +137,9 @@ spec fn is_worth_playing(puzzle: Puzzle, scale: Scale) -> Bool {
 
 // A steady wind never changes. A shifting one does so as often as it should, and the forecast
 // matters.
-spec fn has_its_wind(puzzle: Puzzle, scale: Scale, wind: WindKind) -> Bool {
+spec fn has_its_wind(puzzle: Puzzle, scale: Scale, wind_kind: WindKind) -> Bool {
   town = puzzle.town
-  if wind is :steady { return town.shifts.is_empty() }
+  if wind_kind is :steady { return town.shifts.is_empty() }
 
   unshifted = Town { rows: town.rows, first_wind: town.first_wind }
   town.shifts.size == (if scale is :small { 1 } else { 2 })

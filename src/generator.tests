@@ -10,10 +10,10 @@ fn count(town: Town, wanted: Tile) -> Int {
 test "any number gives a whole town, and always the same one" {
   set_time_limit(120s)
   (number, scale) = (each(0, 1, 2, 3, -1, Int.max_value()), each(Scale.all))
-  wind = each(WindKind.all)
-  puzzle = generate(number, scale, wind)
-  expect puzzle == generate(number, scale, wind)
-  expect count(puzzle.town, :festival) == 1 and count(puzzle.town, :oven) == scale.ovens
+  wind_kind = each(WindKind.all)
+  puzzle = generate(number, scale, wind_kind)
+  expect puzzle == generate(number, scale, wind_kind)
+  expect count(puzzle.town, :festival) == 1 and count(puzzle.town, :oven) == scale.oven_count
 
   // Houses close the town in on every side.
   (height, width) = (puzzle.town.rows.size, puzzle.town.rows[0].size)
@@ -55,9 +55,9 @@ test "numbers still give the shifting towns that they always have" {
 
 // The proof that every number gets a town rests on this test.
 test "there's a spare town of every size and kind, for a number that runs out of layouts" {
-  (scale, wind) = (each(Scale.all), each(WindKind.all))
-  expect first_worth_playing(1, scale, wind, max_layouts) == spare(scale, wind)
-  expect generate(2, scale, wind, layouts: 0) == spare(scale, wind)
+  (scale, wind_kind) = (each(Scale.all), each(WindKind.all))
+  expect first_worth_playing(1, scale, wind_kind, max_layouts) == spare(scale, wind_kind)
+  expect generate(2, scale, wind_kind, layouts: 0) == spare(scale, wind_kind)
 }
 
 test "numbers get towns of their own, with layouts to spare" (number: Int, scale: Scale) {

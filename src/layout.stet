@@ -7,10 +7,10 @@ import ./moves { Pose }
 import ./town { Direction, Square, Tile, Town }
 
 // How many junctions a town has, how many ovens, and how often its wind changes if it's shifting.
-pub table Scale | across: Int | down: Int | ovens: Int | shifts: Int {
-  small         | 3           | 2         | 2          | 1
-  medium        | 4           | 3         | 3          | 2
-  large         | 5           | 4         | 5          | 2
+pub table Scale | across: Int | down: Int | oven_count: Int | shift_count: Int {
+  small         | 3           | 2         | 2               | 1
+  medium        | 4           | 3         | 3               | 2
+  large         | 5           | 4         | 5               | 2
 }
 
 const margin = 2  // This leaves room for a yard and a house beyond the outermost streets.
@@ -75,7 +75,7 @@ pub fn random_layout(edit rng: Rng, scale: Scale) -> Layout {
 
   put(edit town, festival, :festival)
 
-  add_ovens(edit town, edit rng, scale.ovens)
+  add_ovens(edit town, edit rng, scale.oven_count)
   Layout { town, start }
 }
 

@@ -96,15 +96,15 @@ pub fn Pose.after(self, town: Town, move: Move) -> Pose? {
 
   if @obstacle(town, move) is not none { return none }
   match move {
-    :forward => @shifted(@facing)
-    :back => @shifted(@facing.opposite())
+    :forward => @stepped(@facing)
+    :back => @stepped(@facing.opposite())
     :left => Pose { ..self, facing: @facing.left() }
     :right => Pose { ..self, facing: @facing.right() }
     :wait => self
   }
 }
 
-fn Pose.shifted(self, direction: Direction) -> Pose? {
+fn Pose.stepped(self, direction: Direction) -> Pose? {
   Square { x, y } = @hind().toward(direction)
   Pose { x: try Size.of(x), y: try Size.of(y), facing: @facing }
 }

@@ -324,8 +324,8 @@ test "a side is allowed just when it makes a puzzle, and the screen then goes by
 }
 
 // Makes the blunders, and then types what each hint says to.
-fn expect_hints_to_win(number: Int, scale: Scale, blunders: Str, wind: WindKind = :steady) {
-  var session = Session(number, scale, wind)
+fn expect_hints_to_win(number: Int, scale: Scale, blunders: Str, wind_kind: WindKind = :steady) {
+  var session = Session(number, scale, wind_kind)
   var model = read_screen(session.welcome()), history = List<Model>()
   for key in blunders.bytes {
     if model.is_over() { break }

@@ -10,10 +10,10 @@ import ./town { Direction, Square }
 import ./view
 import ./walk { Hint, Refusal, Walk }
 
-pub type Session { number: Int, scale: Scale, wind: WindKind, walk: Walk }
+pub type Session { number: Int, scale: Scale, wind_kind: WindKind, walk: Walk }
 
-pub fn Session.new(number: Int, scale: Scale, wind: WindKind = :steady) -> Session {
-  Session { number, scale, wind, walk: Walk(generator.generate(number, scale, wind)) }
+pub fn Session.new(number: Int, scale: Scale, wind_kind: WindKind = :steady) -> Session {
+  Session { number, scale, wind_kind, walk: Walk(generator.generate(number, scale, wind_kind)) }
 }
 
 pub fn Session.welcome(self) -> List<Text> {
@@ -36,7 +36,7 @@ pub fn Session.respond(edit self, command: Command) -> List<Text> {
   claim obeys(command, old @walk, @walk)
   claim if command is not :new_town(_) | :change_wind(_) { @walk.puzzle == (old @walk).puzzle }
   claim if command is not :new_town(_) {
-    @number == old @number and @scale == old @scale and @wind == old @wind
+    @number == old @number and @scale == old @scale and @wind_kind == old @wind_kind
   }
 
   match command {
@@ -47,7 +47,7 @@ pub fn Session.respond(edit self, command: Command) -> List<Text> {
     :solve => ["From the start, a quickest safe route is {commands.spell(@walk.puzzle.best)}."]
     :look => @scene()
     :change_wind(side) => @change_wind(side)
-    :new_town(wanted) => @move_to(wanted)
+    :new_town(wanted) => @change_town(wanted)
     :help => help
     :quit => ["Good night."]
   }
@@ -165,15 +165,19 @@ fn explain_wind(refusal: WindRefusal, side: Direction) -> Text {
   }
 }
 
-fn Session.move_to(edit self, wanted: NewTown) -> List<Text> {
+fn Session.change_town(edit self, wanted: NewTown) -> List<Text> {
   following = @number.checked_add(1) else 1  // After the last town, it starts again.
-  self = Session(wanted.number else following, wanted.scale else @scale, wanted.wind else @wind)
+  self = Session(
+    wanted.number else following,
+    wanted.scale else @scale,
+    wanted.wind_kind else @wind_kind,
+  )
   @introduce_town()
 }
 
 fn Session.introduce_town(self) -> List<Text> {
   puzzle = @walk.puzzle
-  kind = if @wind is :shifting { ", shifting" } else { "" }
+  kind = if @wind_kind is :shifting { ", shifting" } else { "" }
   heading: List<Text> = [
     "Town {@number} ({@scale.name}{kind}). The rain drives in from the {puzzle.town.first_wind.name}.",
     "The shortest way takes {puzzle.shortest.size} moves, and ruins the ox. A safe one takes {puzzle.best.size}.",

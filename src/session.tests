@@ -6,8 +6,8 @@ import ./town { Shift }
 
 // Types the lines in turn, and returns the answer to the last.
 fn answer(lines: [Str], puzzle: Puzzle = bakery_street()) -> Text {
-  wind: WindKind = if puzzle.town.shifts.is_empty() { :steady } else { :shifting }
-  var session = Session { number: 7, scale: :small, wind, walk: Walk(puzzle) }, last = ""
+  wind_kind: WindKind = if puzzle.town.shifts.is_empty() { :steady } else { :shifting }
+  var session = Session { number: 7, scale: :small, wind_kind, walk: Walk(puzzle) }, last = ""
   for line in lines { last = session.respond(commands.parse(line)).join("\n") }
   last
 }
