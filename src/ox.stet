@@ -8,6 +8,9 @@ part proofs/ox
 pub const soaked = 6  // A panel that's this damp is soaked through.
 pub const oven_drying = 2
 
+// The other claims go by the name, so this holds them to the number that the rules give.
+claim soaked == 6
+
 pub type Dampness = Int where 0 <= it <= soaked
 
 // There's a panel on each of the six outer edges of the ox's two squares.
@@ -19,6 +22,11 @@ pub table Panel  | title: Str {
   right_haunch   | "right haunch"
   tail           | "tail"
 }
+
+pub const panel_count = Panel.all.size
+
+// How damp each panel is, in the order of `Panel`.
+pub type Panels = [Dampness; panel_count]
 
 pub fn Panel.square(self, pose: Pose) -> Square {
   match self {
@@ -63,7 +71,7 @@ inline fn Panel.weathered(
 
 pub data Ox {
   pose: Pose,
-  panels: [Dampness; 6] = [0; 6],
+  panels: Panels = [0; panel_count],
   // The number of its next move. The clock stops once the wind has settled, since all moves are
   // alike from then on. That's what lets a search end, though the ox could wait for ever.
   clock: MoveNumber = 1,
@@ -72,13 +80,13 @@ pub data Ox {
 pub fn Ox.dampness(self, panel: Panel) -> Dampness { @panels[Int(panel)] }
 
 pub fn Ox.is_ruined(self) -> Bool {
-  claim result == any panel: Panel { @dampness(panel) >= 6 }
+  claim result == any panel: Panel { @dampness(panel) >= soaked }
 
-  any i in 0..6 { @panels[i] == soaked }
+  any i in 0..panel_count { @panels[i] == soaked }
 }
 
 pub fn Ox.has_won(self, town: Town) -> Bool {
-  claim result == (@pose.has_arrived(town) and every panel: Panel { @dampness(panel) < 6 })
+  claim result == (@pose.has_arrived(town) and every panel: Panel { @dampness(panel) < soaked })
 
   @pose.has_arrived(town) and not @is_ruined()
 }

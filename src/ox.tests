@@ -5,7 +5,7 @@ import ./town { Shift }
 // The panels are in the order face, left and right shoulder, left and right haunch, tail.
 const eastward = Pose { x: 1, y: 1, facing: :east }
 
-fn after_waiting(town: Town, panels: [Dampness; 6] = [0; 6]) -> [Dampness; 6] {
+fn after_waiting(town: Town, panels: Panels = [0; panel_count]) -> Panels {
   (Ox { pose: eastward, panels }.after(town, :wait) else panic("it can wait")).panels
 }
 
@@ -17,19 +17,19 @@ test "the rain wets the panels that face the wind" {
 }
 
 test "eaves shelter just the half that's under them, and dry nothing" {
-  expect after_waiting(drawn_town("#### #.=#"), [2; 6]) == [2, 2, 2, 3, 2, 2]
-  expect after_waiting(drawn_town("#### #=.#"), [2; 6]) == [2, 3, 2, 2, 2, 2]
+  expect after_waiting(drawn_town("#### #.=#"), [2; panel_count]) == [2, 2, 2, 3, 2, 2]
+  expect after_waiting(drawn_town("#### #=.#"), [2; panel_count]) == [2, 3, 2, 2, 2, 2]
 }
 
 test "an oven dries only the panel that's turned toward it" {
-  expect after_waiting(drawn_town("#### #==O"), [3; 6]) == [1, 3, 3, 3, 3, 3]
-  expect after_waiting(drawn_town("#O## #==#"), [3; 6]) == [3, 3, 3, 1, 3, 3]
-  expect after_waiting(drawn_town("#### #==# ##O#"), [3; 6]) == [3, 3, 1, 3, 3, 3]
-  expect after_waiting(drawn_town("O##O #==# O##O"), [3; 6]) == [3; 6]
+  expect after_waiting(drawn_town("#### #==O"), [3; panel_count]) == [1, 3, 3, 3, 3, 3]
+  expect after_waiting(drawn_town("#O## #==#"), [3; panel_count]) == [3, 3, 3, 1, 3, 3]
+  expect after_waiting(drawn_town("#### #==# ##O#"), [3; panel_count]) == [3, 3, 1, 3, 3, 3]
+  expect after_waiting(drawn_town("O##O #==# O##O"), [3; panel_count]) == [3; panel_count]
 }
 
 test "a panel gets no drier than dry" {
-  expect after_waiting(drawn_town("#### O==O"), [1, 0, 0, 0, 0, 0]) == [0; 6]
+  expect after_waiting(drawn_town("#### O==O"), [1, 0, 0, 0, 0, 0]) == [0; panel_count]
 }
 
 test "an oven outdoes the rain, even at the last moment" {
@@ -69,7 +69,7 @@ test "the ox can back up to the festival, and no further" {
   expect ox.panels == [0, 1, 0, 1, 0, 0] and ox.after(town, :back) is none
 }
 
-fn panels_after(town: Town, keys: Str) -> [Dampness; 6] {
+fn panels_after(town: Town, keys: Str) -> Panels {
   :walk(route) = commands.parse(keys) else panic("they're moves")
   var ox = Ox { pose: Pose { x: 0, y: 1, facing: :east } }
   for move in route { ox = ox.after(town, move) else panic("it's clear") }

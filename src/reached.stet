@@ -1,6 +1,6 @@
 // The oxen that a search has reached. It can pass over any other that's no better than one of them.
 import ./moves { Move, Pose }
-import ./ox { Dampness, Ox, belongs_in, ox_count, ox_number, soaked }
+import ./ox { Dampness, Ox, belongs_in, ox_count, ox_number, panel_count, soaked }
 import ./town { MoveNumber, Town }
 
 part proofs/reached
@@ -16,7 +16,7 @@ pub spec fn is_no_worse(one: Ox, other: Ox) -> Bool {
 }
 
 spec fn is_as_dry(one: Ox, other: Ox) -> Bool {
-  every i in 0..6 { one.panels[i] <= other.panels[i] }
+  every i in 0..panel_count { one.panels[i] <= other.panels[i] }
 }
 
 // Thousands of oxen can reach a situation, each drier than the rest on some panel. So they aren't

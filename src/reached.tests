@@ -1,8 +1,10 @@
+import ./ox { Panels }
+
 type Damp = Int where 0 <= it < soaked
-data Arrival { is_turned: Bool, is_late: Bool, panels: [Damp; 6] }
+data Arrival { is_turned: Bool, is_late: Bool, panels: [Damp; panel_count] }
 
 fn Arrival.ox(self) -> Ox {
-  var panels: [Dampness; 6] = [0; 6]
+  var panels: Panels = [0; panel_count]
   for i, dampness in @panels { panels[i] = dampness }
   Ox {
     pose: Pose { x: 0, y: 0, facing: if @is_turned { :north } else { :east } },
@@ -12,8 +14,8 @@ fn Arrival.ox(self) -> Ox {
 }
 
 test "one panel that's drier makes an ox worth keeping, and one that's wetter doesn't" {
-  (panel, dampness) = (each(0..6), each(0..soaked))
-  first = Arrival { is_turned: false, is_late: false, panels: [3; 6] }.ox()
+  (panel, dampness) = (each(0..panel_count), each(0..soaked))
+  first = Arrival { is_turned: false, is_late: false, panels: [3; panel_count] }.ox()
   var reached = Reached.new(), second = copy first
   second.panels[panel] = dampness
   expect reached.add(first)
@@ -26,7 +28,7 @@ test "it passes over the same oxen as a plain list does" (arrivals: List<Arrival
     is_new = not listed.any(
       other => other.pose == ox.pose
         and other.clock == ox.clock
-        and every i in 0..6 { other.panels[i] <= ox.panels[i] }
+        and every i in 0..panel_count { other.panels[i] <= ox.panels[i] }
     )
     expect reached.add(ox) == is_new
     listed.push(ox)

@@ -137,7 +137,12 @@ fn Model.exposures(self) -> List<Text> {
 
 fn Model.is_at_festival(self) -> Bool { @shows(@head, "***") }
 
-fn Model.is_over(self) -> Bool { @panels.has(6) or @is_at_festival() }
+// This comes from the help, and not from the game's own constant.
+const soaked_through = 6
+
+fn Model.is_ruined(self) -> Bool { @panels.has(soaked_through) }
+
+fn Model.is_over(self) -> Bool { @is_ruined() or @is_at_festival() }
 
 fn Model.wind_line(self) -> Text {
   changes = @to_come.map(((from, upwind)) => "{compass_name(upwind)} from move {from}")
@@ -220,7 +225,7 @@ fn play_both(edit session: Session, edit model: Model, key: u8) {
   expect drawn.head == model.head and drawn.hind == model.hind and drawn.squares == model.squares
   expect_wind_shown(lines, model)
 
-  is_ruined = model.panels.has(6)
+  is_ruined = model.is_ruined()
   expect lines.any(line => line.contains("folds up")) == is_ruined
   expect lines.any(line => line.contains("Drums!")) == (model.is_at_festival() and not is_ruined)
   if not is_ruined and not model.is_at_festival() {
@@ -269,7 +274,7 @@ fn expect_solve_to_win(edit session: Session, welcome: [Text]) {
   )
 
   for key in keys.bytes { play_both(edit session, edit model, key) }
-  expect model.is_at_festival() and not model.panels.has(6)
+  expect model.is_at_festival() and not model.is_ruined()
 }
 
 test "the route that's given away wins, and the heading's numbers are right" {
@@ -289,7 +294,7 @@ fn fewest_safe_moves(start: Model, upwind: Point) -> Int? {
     for state in replace(edit states, []) {
       for key in "fblrw".bytes {
         (model.head, model.hind, model.panels) = state
-        if not model.play(key) or model.panels.has(6) { continue }
+        if not model.play(key) or model.is_ruined() { continue }
         if model.is_at_festival() { return moves }
         next = (model.head, model.hind, model.panels)
         if seen.has(next) { continue }
@@ -351,7 +356,7 @@ fn expect_hints_to_win(number: Int, scale: Scale, blunders: Str, wind_kind: Wind
     play_both(edit session, edit model, key[0])
   }
 
-  expect (promised else 0) == 0 and not model.panels.has(6)
+  expect (promised else 0) == 0 and not model.is_ruined()
   expect say(edit session, "hint") == ["The ox is already at the festival."]
 }
 

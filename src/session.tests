@@ -1,5 +1,6 @@
 import tasks
 import ./moves { Pose }
+import ./ox { panel_count }
 import ./pictures { bakery_street, drawn_town, gusty_street }
 import ./puzzle { Puzzle }
 import ./town { Shift }
@@ -294,7 +295,7 @@ test "hints go by the forecast" {
   expect in_gusty_street(["f", "hint"]) == "Try b (step west). The festival is 9 moves away."
   expect in_gusty_street(["ff", "hint"]) == "There's no safe way on from here. Type undo 1."
   expect in_gusty_street(["www", "hint"]) == "Try f (step east). The festival is 8 moves away."
-  expect in_gusty_street(["wwwwww"]).count("] 0 dry") == 6
+  expect in_gusty_street(["wwwwww"]).count("] 0 dry") == panel_count
   expect in_gusty_street(["wwwwww", "hint"]) == "There's no safe way on from here. Type undo 3."
 }
 
@@ -328,7 +329,7 @@ test "a route that won is ruined in another wind, and wins again in the town's o
 
   ruined = in_town_3([route, "wind north", route])
   expect ruined.contains("\n  13 forward") and not ruined.contains("\n  14 ")
-  expect gauges(ruined) == [0, 6, 0, 5, 0, 2] and ruined.contains("The ox folds up")
+  expect gauges(ruined) == [0, soaked, 0, 5, 0, 2] and ruined.contains("The ox folds up")
 
   back = in_town_3([route, "wind north", route, "wind east"])
   expect back == in_town_3([]) and back.contains("A safe one takes 17.")

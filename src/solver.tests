@@ -1,6 +1,7 @@
 import tasks
 import ./generator
 import ./moves { Pose }
+import ./ox { soaked }
 import ./pictures { drawn_town }
 import ./town { Direction, Shift, Tile }
 
@@ -32,7 +33,7 @@ test "it waits at an oven for as long as it has to" {
 }
 
 test "a ruined ox has no route, even at the festival" {
-  expect best_route(drawn_town(".*"), Ox { ..dry_ox, panels: [6, 0, 0, 0, 0, 0] }) is none
+  expect best_route(drawn_town(".*"), Ox { ..dry_ox, panels: [soaked, 0, 0, 0, 0, 0] }) is none
   expect spelled(best_route(drawn_town(".*"), dry_ox)) == ""
 }
 

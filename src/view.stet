@@ -60,13 +60,13 @@ fn draw_square(town: Town, pose: Pose, square: Square) -> Text {
 }
 
 table condition(dampness: Dampness) -> Str {
-  0 => "dry"
-  1 => "speckled"
-  2 => "damp"
-  3 => "wet"
-  4 => "soggy"
-  5 => "sagging"
-  6 => "SOAKED"
+  0         => "dry"
+  1         => "speckled"
+  2         => "damp"
+  3         => "wet"
+  4         => "soggy"
+  5         => "sagging"
+  ox.soaked => "SOAKED"
 }
 
 // A line for each panel, with how wet it is and what it's turned toward.

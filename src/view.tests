@@ -25,7 +25,10 @@ test "the forecast gives the wind now, and the changes still to come" {
 }
 
 test "each panel is reported with its condition and its exposure" {
-  expect panels(drawn_town("#O## =.=*"), :north, Ox { pose: eastward, panels: [0, 1, 2, 3, 5, 6] })
+  expect panels(drawn_town("#O## =.=*"), :north, Ox {
+    pose: eastward,
+    panels: [0, 1, 2, 3, 5, soaked],
+  })
     == [
       "  face           [      ] 0 dry       faces east",
       "  left shoulder  [~     ] 1 speckled  faces north, in the rain, by an oven",

@@ -1,5 +1,6 @@
 import ./generator
 import ./moves { Pose }
+import ./ox { panel_count, soaked }
 import ./pictures { drawn_town }
 import ./solver { has_route_by_length_alone }
 import ./town { Direction }
@@ -23,6 +24,6 @@ test "it's winnable exactly when a search in order of length finds a route" (
 
 test "an ox at the festival is winnable unless it's ruined" {
   (town, pose) = (drawn_town(".*"), Pose { x: 0, y: 0, facing: :east })
-  expect is_winnable(town, Ox { pose, panels: [5; 6] })
-  expect not is_winnable(town, Ox { pose, panels: [6, 0, 0, 0, 0, 0] })
+  expect is_winnable(town, Ox { pose, panels: [5; panel_count] })
+  expect not is_winnable(town, Ox { pose, panels: [soaked, 0, 0, 0, 0, 0] })
 }

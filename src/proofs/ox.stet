@@ -17,9 +17,11 @@ pub proof fn forecast_is_true(town: Town, start: Pose, route: [Move]) {
   if route.size > 0 { forecast_is_true(town, start, route[..route.size - 1]) }
 }
 
+const dampness_patterns = (soaked + 1).pow(panel_count)
+
 // The oxen in a town are numbered, so that a search that repeats none of them can be shown to end.
 // An ox's number is its situation's, followed by a digit in base 7 for each panel.
-pub spec fn ox_count(town: Town) -> Int { situation_count(town) * 117_649 }
+pub spec fn ox_count(town: Town) -> Int { situation_count(town) * dampness_patterns }
 
 spec fn situation_count(town: Town) -> Int { town.settles_on() * pose_count(town) }
 
@@ -33,7 +35,7 @@ pub spec fn ox_number(town: Town, ox: Ox) -> Int {
   claim if belongs_in(town, ox) { 0 <= result < ox_count(town) }
 
   digits = ox.panels
-  situation_number(town, ox) * 117_649
+  situation_number(town, ox) * dampness_patterns
     + ((((digits[0] * 7 + digits[1]) * 7 + digits[2]) * 7 + digits[3]) * 7 + digits[4]) * 7
     + digits[5]
 }
