@@ -1,6 +1,6 @@
 import tasks
 import ./commands
-import ./pictures { bakery_street, gusty_street }
+import ./pictures { bakery_street, gusty_street, ox_after }
 import ./town { Shift, Square }
 
 fn count(town: Town, wanted: Tile) -> Int {
@@ -70,7 +70,8 @@ test "numbers get shifting towns of their own, which meet the rules on forecasts
   (number, scale) = (each(1..=8), each(Scale.all))
   puzzle = first_worth_playing(number, scale, :shifting, max_layouts / 10) else panic("it ran out")
   (town, best) = (puzzle.town, puzzle.best)
-  expect outcome(puzzle, best).has_won(town) and outcome(puzzle, puzzle.shortest).is_ruined()
+  expect ox_after(town, puzzle.start, best).has_won(town)
+  expect ox_after(town, puzzle.start, puzzle.shortest).is_ruined()
 
   spells = List
     .filled_by(best.size, i => town.wind_on(i + 1))
@@ -88,8 +89,7 @@ test "a forecast has to make the best route quicker" {
   expect rewards_the_forecast(gusty_street())
 
   // The ox has to stop at the oven before the wind changes, so it takes 14 moves either way.
-  town = Town { ..bakery_street().town, shifts: [Shift { wind: :south, from_move: 14 }] }
-  puzzle = Puzzle.of(town, bakery_street().start) else panic("it's a puzzle")
+  puzzle = bakery_street([Shift { wind: :south, from_move: 14 }])
   expect puzzle.best.size == 14 and not rewards_the_forecast(puzzle)
 }
 
@@ -98,7 +98,7 @@ test "a layout that's turned down doesn't use up the memory" {
   set_time_limit(120s)
   (number, scale) = each((5754, Scale.medium), (1513, Scale.large))
   puzzle = tasks.isolated(limits: tasks.Limits { memory: 64 << 20 }, () => generate(number, scale))
-  expect outcome(puzzle, puzzle.best).has_won(puzzle.town)
+  expect ox_after(puzzle.town, puzzle.start, puzzle.best).has_won(puzzle.town)
 }
 
 test "different numbers give different towns" {
@@ -109,16 +109,6 @@ test "different numbers give different towns" {
 
 test "the best route wins, and the shortest soaks a panel" (number: Int) {
   puzzle = generate(number, :small)
-  expect outcome(puzzle, puzzle.best).has_won(puzzle.town)
-  expect outcome(puzzle, puzzle.shortest).is_ruined()
-}
-
-fn outcome(puzzle: Puzzle, route: [Move]) -> Ox {
-  var ox = Ox { pose: puzzle.start }
-  for move in route {
-    if ox.is_ruined() { break }
-    ox = ox.after(puzzle.town, move) else panic("the route is blocked")
-  }
-
-  ox
+  expect ox_after(puzzle.town, puzzle.start, puzzle.best).has_won(puzzle.town)
+  expect ox_after(puzzle.town, puzzle.start, puzzle.shortest).is_ruined()
 }

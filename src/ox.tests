@@ -1,5 +1,4 @@
-import ./commands
-import ./pictures { drawn_town }
+import ./pictures { drawn_town, ox_after, street_start, typed_route }
 import ./town { Shift }
 
 // The panels are in the order face, left and right shoulder, left and right haunch, tail.
@@ -70,10 +69,7 @@ test "the ox can back up to the festival, and no further" {
 }
 
 fn panels_after(town: Town, keys: Str) -> Panels {
-  :walk(route) = commands.parse(keys) else panic("they're moves")
-  var ox = Ox { pose: Pose { x: 0, y: 1, facing: :east } }
-  for move in route { ox = ox.after(town, move) else panic("it's clear") }
-  ox.panels
+  ox_after(town, street_start, typed_route(keys)).panels
 }
 
 test "each move gets its own wind, and eaves and ovens work in all of them" {

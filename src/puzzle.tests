@@ -1,15 +1,13 @@
 import ./generator
-import ./pictures { bakery_street, drawn_town, gusty_street }
-
-const start = Pose { x: 0, y: 1, facing: :east }
+import ./pictures { bakery_street, drawn_town, gusty_street, street_start }
 
 test "a town is kept if the ox has to stop and dry off" {
-  puzzle = Puzzle.of(drawn_town("#######O###### ......===....*"), start) else panic("it's a puzzle")
+  puzzle = bakery_street()
   expect puzzle.shortest.size == 12 and puzzle.best.size == 14
 }
 
 test "a town is refused if the shortest route is safe" {
-  expect Puzzle.of(drawn_town("####### ......*"), start) is none
+  expect Puzzle.of(drawn_town("####### ......*"), street_start) is none
 }
 
 test "a town is refused if only one of two shortest routes ruins the ox" {
@@ -25,8 +23,8 @@ test "a town is refused if only one of two shortest routes ruins the ox" {
 }
 
 test "a town is refused if no route is safe, or there's no route at all" {
-  expect Puzzle.of(drawn_town("######## .......*"), start) is none
-  expect Puzzle.of(drawn_town("#### ..#*"), start) is none
+  expect Puzzle.of(drawn_town("######## .......*"), street_start) is none
+  expect Puzzle.of(drawn_town("#### ..#*"), street_start) is none
 }
 
 test "a town is refused if the only way to the festival is to back in" {
@@ -38,8 +36,9 @@ test "a town is refused if the only way to the festival is to back in" {
 }
 
 test "a town is refused if the ox starts in a wall, or with its hind end on the festival" {
-  expect Puzzle.of(drawn_town("#######O###### #.....===....*"), start) is none
-  expect Puzzle.of(drawn_town("#######O###### *.....===....*"), start) is none
+  var town = copy bakery_street().town
+  town.rows[street_start.y][street_start.x] = each(:house, :festival)
+  expect Puzzle.of(town, street_start) is none
 }
 
 test "another wind keeps the streets and the start, and has its own best route" {

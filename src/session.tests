@@ -1,7 +1,7 @@
 import tasks
 import ./moves { Pose }
 import ./ox { panel_count }
-import ./pictures { bakery_street, drawn_town, gusty_street }
+import ./pictures { bakery_street, drawn_town, gusty_street, puzzle_in }
 import ./puzzle { Puzzle }
 import ./town { Shift }
 
@@ -54,7 +54,7 @@ test "a line whose first move is blocked prints just the reason and the choices"
 // street goes on east, past a bakery, to a second one.
 fn back_to_festival(hind_column: Size) -> Puzzle {
   town = drawn_town("#########O###### .*......===....*")
-  Puzzle.of(town, Pose { x: hind_column, y: 1, facing: :east }) else panic("it's a puzzle")
+  puzzle_in(town, Pose { x: hind_column, y: 1, facing: :east })
 }
 
 test "a step back onto the festival is refused, and costs nothing" {
@@ -140,7 +140,7 @@ test "a hint to go a long way back can be typed just as it's shown" {
   // One wait in the rain leaves the ox too wet to reach the oven. It backs under the eaves, and
   // stays.
   town = drawn_town("#########O###### ==......===....*")
-  puzzle = Puzzle.of(town, Pose { x: 2, y: 1, facing: :east }) else panic("it's a puzzle")
+  puzzle = puzzle_in(town, Pose { x: 2, y: 1, facing: :east })
   blunder = "wbb" + "w".repeat(1200)
   expect answer([blunder, "hint"], puzzle) == "There's no safe way on from here. Type undo 1203."
   expect answer([blunder, "undo 1203", "hint"], puzzle).starts_with("Try f")
@@ -233,8 +233,7 @@ test "after a ruin, the wind is still that of the last move" {
 }
 
 test "after a win, the wind is still that of the last move" {
-  town = drawn_town("#######O###### ......===....*", :north, [Shift { wind: :east, from_move: 15 }])
-  puzzle = Puzzle.of(town, Pose { x: 0, y: 1, facing: :east }) else panic("it's a puzzle")
+  puzzle = bakery_street([Shift { wind: :east, from_move: 15 }])
   shown = answer(["ffffffwfwfffff"], puzzle)
   expect shown.contains("Drums!") and shown.contains("\nWind: north now, east from move 15.\n")
   expect shown.contains("faces north, in the rain") and not shown.contains("The rain now")

@@ -2,39 +2,35 @@ import tasks
 import ./generator
 import ./moves { Pose }
 import ./ox { soaked }
-import ./pictures { drawn_town }
+import ./pictures { drawn_town, typed_route }
 import ./town { Direction, Shift, Tile }
 
 const dry_ox = Ox { pose: Pose { x: 0, y: 0, facing: :east } }
 
-fn spelled(route: List<Move>?) -> Text {
-  (route else return "none").map(move => "{move.name.first_bytes(1)}").join("")
-}
-
 test "five steps with one side to the wind are safe, and six aren't" {
-  expect spelled(best_route(drawn_town("......*"), dry_ox)) == "fffff"
-  expect spelled(best_route(drawn_town(".......*"), dry_ox)) == "none"
+  expect best_route(drawn_town("......*"), dry_ox) == typed_route("fffff")
+  expect best_route(drawn_town(".......*"), dry_ox) is none
 }
 
 test "a route may be as long as the limit, and no longer" {
   town = drawn_town("......*")
-  expect spelled(best_route_within(town, dry_ox, max_moves: 5)) == "fffff"
+  expect best_route_within(town, dry_ox, max_moves: 5) == typed_route("fffff")
   expect best_route_within(town, dry_ox, max_moves: each(4, 0, -1)) is none
 }
 
 test "eaves stretch a route" {
-  expect spelled(best_route(drawn_town("...==...*"), dry_ox)) == "fffffff"
+  expect best_route(drawn_town("...==...*"), dry_ox) == typed_route("fffffff")
 }
 
 test "it waits at an oven for as long as it has to" {
   damp = Ox { pose: Pose { x: 0, y: 1, facing: :east }, panels: [0, 5, 0, 0, 0, 0] }
-  expect spelled(best_route(drawn_town("#O##### ==....*"), damp)) == "wwwfffff"
-  expect spelled(best_route(drawn_town("####### ==....* #O#####"), damp)) == "none"
+  expect best_route(drawn_town("#O##### ==....*"), damp) == typed_route("wwwfffff")
+  expect best_route(drawn_town("####### ==....* #O#####"), damp) is none
 }
 
 test "a ruined ox has no route, even at the festival" {
   expect best_route(drawn_town(".*"), Ox { ..dry_ox, panels: [soaked, 0, 0, 0, 0, 0] }) is none
-  expect spelled(best_route(drawn_town(".*"), dry_ox)) == ""
+  expect best_route(drawn_town(".*"), dry_ox) is some([])
 }
 
 test "backing across the festival isn't a safe route" {
@@ -43,7 +39,7 @@ test "backing across the festival isn't a safe route" {
 
 test "it waits under the eaves for the wind to change" {
   town = drawn_town("==.......*", :north, [Shift { wind: :east, from_move: 7 }])
-  expect spelled(best_route(town, dry_ox)) == "wffffffff"
+  expect best_route(town, dry_ox) == typed_route("wffffffff")
 }
 
 test "it waits for as long as it has to, but not for a wind that's no better" {
