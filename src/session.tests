@@ -5,12 +5,23 @@ import ./pictures { bakery_street, drawn_town, gusty_street, puzzle_in }
 import ./puzzle { Puzzle }
 import ./town { Shift }
 
-// Types the lines in turn, and returns the answer to the last.
-fn answer(lines: [Str], puzzle: Puzzle = bakery_street()) -> Text {
+// Types a line, and returns the answer.
+pub fn say(edit session: Session, line: Str) -> Text {
+  session.respond(commands.parse(line)).join("\n")
+}
+
+// Starts in this puzzle, as if it were town 7 (small), and types the lines in turn.
+pub fn session_after(lines: [Str], puzzle: Puzzle = bakery_street()) -> Session {
   wind_kind: WindKind = if puzzle.town.shifts.is_empty() { :steady } else { :shifting }
-  var session = Session { number: 7, scale: :small, wind_kind, walk: Walk(puzzle) }, last = ""
-  for line in lines { last = session.respond(commands.parse(line)).join("\n") }
-  last
+  var session = Session { number: 7, scale: :small, wind_kind, walk: Walk(puzzle) }
+  for line in lines { _ = say(edit session, line) }
+  session
+}
+
+// Types the lines in turn, and returns the answer to the last.
+pub fn answer(lines: [Str], puzzle: Puzzle = bakery_street()) -> Text {
+  var session = session_after(lines[..lines.size - 1], puzzle)
+  say(edit session, lines[lines.size - 1])
 }
 
 test "every move is reported, and a blocked one stops the line" {
@@ -393,13 +404,12 @@ test "the help explains wind" {
 
 test "a side is allowed however long its best route is" {
   set_time_limit(120s)
-  var session = Session(8958, :large)
-  shown = session.respond(:change_wind(:north)).join("\n")
-  expect shown.contains("The shortest way takes 31 moves, and ruins the ox. A safe one takes 339.")
+  var session = session_after(["new 8958 large"])
+  expect say(edit session, "wind north")
+    .contains("The shortest way takes 31 moves, and ruins the ox. A safe one takes 339.")
 
-  route = session.respond(:solve)[0].words().last() else panic("solve gives a route")
-  expect session.respond(commands.parse(route.trim_suffix(".")))
-    .join("\n")
+  route = say(edit session, "solve").words().last() else panic("solve gives a route")
+  expect say(edit session, route.trim_suffix("."))
     .contains("dances into the festival after 339 moves.")
 }
 
@@ -420,8 +430,11 @@ test "a hint to undo comes within 3 seconds, where it's costly to be sure" {
     ("new 4823 large shifting; wbrlfrwwff", 8),
   )
 
-  var session = Session(1, :small)
-  for line in lines.split(';') { _ = session.respond(commands.parse(line)) }
-  hint = tasks.isolated(limits: tasks.Limits { cpu: :total(3s) }, () => session.hint())
+  session = session_after(lines.split(';').list())
+  hint = tasks.isolated(limits: tasks.Limits { cpu: :total(3s) }, () => {
+    var timed = copy session
+    say(edit timed, "hint")
+  })
+
   expect hint == "There's no safe way on from here. Type undo {count}."
 }
