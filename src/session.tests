@@ -1,4 +1,3 @@
-import tasks
 import ./moves { Pose }
 import ./ox { panel_count }
 import ./pictures { bakery_street, drawn_town, gusty_street, puzzle_in }
@@ -85,15 +84,6 @@ test "a step back onto the festival drops the rest of its line" {
   ]
 }
 
-test "the help says to enter head first" {
-  expect answer(["help"]).contains("enter head first, so it can't step back onto the festival.")
-}
-
-test "the help explains the forecast, and how to ask for one" {
-  expect answer(["help"]).contains("move 7 means that move 7 is the first to be rained on")
-  expect answer(["help"]).contains("with a steady or a shifting wind")
-}
-
 test "a ruin names the panels, and ends the walk" {
   expect answer(["fffffffffff"]).contains("through the left shoulder and the left haunch.\n")
   expect answer(["fffffffffff", "b"]).starts_with("This walk is over.\n")
@@ -123,100 +113,7 @@ test "undo and restart bring back the earlier scene" {
   expect answer([each("undo", "restart")]) == "The ox is still at the start."
 }
 
-test "hints, and the whole answer" {
-  expect answer(["hint"]) == "Try f (step east). The festival is 14 moves away."
-  expect answer(["fffffffffff", "hint"]) == "There's no safe way on from here. Type undo 2."
-  expect answer(["ffffffwfwfffff", "hint"]) == "The ox is already at the festival."
-  expect answer(["ff", "solve"]) == "From the start, a quickest safe route is fffffffbffffff."
-}
-
-test "after a win is undone, a hint names the last move" {
-  expect answer(["new 1", "bbbbl bbbbb llffff", "undo", "hint"])
-    == "Try f (step east). The festival is 1 move away."
-}
-
-test "where two routes tie, a hint prefers l to r" {
-  expect answer(["new 21", "lbbbblbbbb", each("llffff", "rrffff")]).contains("Drums!")
-  expect answer(["new 21", "lbbbblbbbb", "hint"])
-    == "Try l (face south). The festival is 6 moves away."
-}
-
-test "where two routes tie, solve prefers b to r" {
-  expect answer(["new 159", each("bbbbbrffffrffff", "rffffrfffffffff")])
-    .contains("dances into the festival after 15 moves.")
-  expect answer(["new 159", "solve"]) == "From the start, a quickest safe route is bbbbbrffffrffff."
-}
-
-test "a hint to go a long way back can be typed just as it's shown" {
-  // One wait in the rain leaves the ox too wet to reach the oven. It backs under the eaves, and
-  // stays.
-  town = drawn_town("#########O###### ==......===....*")
-  puzzle = puzzle_in(town, Pose { x: 2, y: 1, facing: :east })
-  blunder = "wbb" + "w".repeat(1200)
-  expect answer([blunder, "hint"], puzzle) == "There's no safe way on from here. Type undo 1203."
-  expect answer([blunder, "undo 1203", "hint"], puzzle).starts_with("Try f")
-  expect answer([blunder, "undo 1202", "hint"], puzzle).ends_with("Type undo 1.")
-}
-
-test "new goes on to the next town, and keeps what isn't named" {
-  expect answer(["new"]).starts_with("Town 8 (small).")
-  expect answer(["new medium", "new 3"]).starts_with("Town 3 (medium).")
-  expect answer(["new {Int.max_value()}", "new"]).starts_with("Town 1 (small).")
-}
-
-test "new gives the same town as starting with that number and size" {
-  fresh = Session(12, :medium).welcome().join("\n")
-  expect fresh.ends_with(answer(["ff", "new 12 medium"]))
-}
-
-test "new keeps the kind of wind, and gives the same town as starting with it" {
-  fresh = Session(8, :small, :shifting).welcome().join("\n")
-  expect fresh.ends_with(answer(["new shifting"]))
-  expect fresh.ends_with(in_gusty_street(["wffffff", "new"]))
-  expect in_gusty_street(["new steady"]) == answer(["new"])
-}
-
-test "town 1 is as README.md draws it" {
-  expect answer(["new 1"]).lines()[4..13] == [
-    "> #############################################",
-    "> ######(^) . OVN###### .  . ###### .  . ######",
-    "> ######(o) .  . :::::: .  .  .  .  .  .  . ###",
-    "> ######:::############ . ############::: . ###",
-    "> ###OVN:::############:::############:::######",
-    "> ### . :::############::: . ######### . ######",
-    "> ### .  . ::::::::::::::: .  .  .  . ***######",
-    "> ### .  .  . ###### .  .  . ##################",
-    "> #############################################",
-  ]
-}
-
-test "town 124 is as README.md draws it, and is won by sitting out the first wind" {
-  expect answer(["new 124 shifting"]).lines()[4..16] == [
-    "   v  v  v  v  v  v  v  v  v  v  v  v  v  v",
-    "  ##########################################",
-    "  ################## .  . ###### .  . ######",
-    "  ###### .  .  .  .  .  . ::::::(<)(o) . ###",
-    "  ###### .  . ######### . ######### .  . ###",
-    "  ###### . ############ . ######### . OVN###",
-    "  ######:::############ . ######### . ######",
-    "  ######::: . ###OVN .  .  . ###### .  . ###",
-    "  ######*** .  . ::::::::: .  .  .  .  . ###",
-    "  ###### .  . ################## .  . ######",
-    "  ##########################################",
-    "Wind: north now, east from move 6.",
-  ]
-
-  expect answer(["new 124 shifting", "ffwww", "bbr bbbbbr bbbbll ffff"])
-    .contains("Nobody could do it in fewer.")
-}
-
-test "the help, a large map and a ruin fit in 80 columns" {
-  for line in answer([each("help", "new large", "new large shifting", "fffffffffff")]).lines() {
-    expect line.size <= 80
-  }
-}
-
-fn in_gusty_street(lines: [Str]) -> Text { answer(lines, gusty_street()) }
+pub fn in_gusty_street(lines: [Str]) -> Text { answer(lines, gusty_street()) }
 
 test "after a ruin, the wind is still that of the last move" {
   expect gusty_street().shortest.size == 8
@@ -301,15 +198,7 @@ test "undo and restart take the wind back, and a refused move doesn't bring it o
   expect in_gusty_street(["wffffff", "restart", "map"]) == in_gusty_street(["map"])
 }
 
-test "hints go by the forecast" {
-  expect in_gusty_street(["f", "hint"]) == "Try b (step west). The festival is 9 moves away."
-  expect in_gusty_street(["ff", "hint"]) == "There's no safe way on from here. Type undo 1."
-  expect in_gusty_street(["www", "hint"]) == "Try f (step east). The festival is 8 moves away."
-  expect in_gusty_street(["wwwwww"]).count("] 0 dry") == panel_count
-  expect in_gusty_street(["wwwwww", "hint"]) == "There's no safe way on from here. Type undo 3."
-}
-
-fn in_town_3(lines: [Str]) -> Text { answer(["new 3"] + lines) }
+pub fn in_town_3(lines: [Str]) -> Text { answer(["new 3"] + lines) }
 
 // How wet each panel is, from the face to the tail.
 fn gauges(shown: Str) -> List<Int> {
@@ -360,14 +249,6 @@ test "undo and restart keep the chosen wind, and hint and solve go by it" {
   expect in_town_3(lines + ["solve"]).ends_with(" is lfffflfffflffbbrffff.")
 }
 
-test "new forgets the chosen wind" {
-  again = in_town_3(["wind north", "new 3"])
-  expect again == in_town_3([]) and again.contains("from the east.") and again.contains("takes 17.")
-  next = in_town_3(["wind north", "new"])
-  expect next == answer(["new 4"])
-  expect next.starts_with("Town 4 (small). The rain drives in from the south.")
-}
-
 test "a medium town can be won in two other winds" {
   (side, route) =
     each(("south", "ffffflbbbbblbwbwbbbrrffff"), ("west", "ffffflbbbbblblwwrbbbbrrffff"))
@@ -398,10 +279,6 @@ test "a wind that makes no puzzle is refused, and the walk goes on in the wind t
   expect answer([town, chosen, "w", refused, "map"]) == answer([town, chosen, "w", "map"])
 }
 
-test "the help explains wind" {
-  expect answer(["help"]).contains("wind SIDE            start afresh in a north, east, south or")
-}
-
 test "a side is allowed however long its best route is" {
   set_time_limit(120s)
   var session = session_after(["new 8958 large"])
@@ -418,23 +295,4 @@ test "a shortest way with a wait added is a longer route, and may win" {
   expect answer(["new 69", "ffffrfffflfff"]).contains("The ox folds up")
   expect answer(["new 69", "ffffrfffflfff", "restart", "ffffrffwfflfff"])
     .contains("dances into the festival after 14 moves.")
-}
-
-// A test counts processor time in steps, so this limit is the same on any machine.
-test "a hint to undo comes within 3 seconds, where it's costly to be sure" {
-  set_time_limit(120s)
-  (lines, count) = each(
-    ("new 4641 large shifting; bwwlwwrfw", 1),
-    ("new 13898 large; wind west; bbbbblffffflrwfbbww", 1),
-    ("new 8072 large; wind south; fffffrrbbbbb", 1),
-    ("new 4823 large shifting; wbrlfrwwff", 8),
-  )
-
-  session = session_after(lines.split(';').list())
-  hint = tasks.isolated(limits: tasks.Limits { cpu: :total(3s) }, () => {
-    var timed = copy session
-    say(edit timed, "hint")
-  })
-
-  expect hint == "There's no safe way on from here. Type undo {count}."
 }
