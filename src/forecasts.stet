@@ -2,6 +2,7 @@
 import random { Rng }
 import ./town { Direction, Shift, Town }
 
+// Which town a number gets depends on this order. See `first_worth_playing`.
 pub type WindKind = steady | shifting
 
 const min_spell = 3  // Each wind has to blow for this many moves of the best route.

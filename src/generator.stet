@@ -46,6 +46,8 @@ fn first_worth_playing(number: Int, scale: Scale, wind_kind: WindKind, layouts: 
     is_worth_playing(puzzle, scale) and has_its_wind(puzzle, scale, wind_kind)
   }
 
+  // Each size and kind of wind has its own stream, numbered by its place in `Scale` and `WindKind`.
+  // So reordering either, or adding a size, would give numbers other towns than players know.
   var rng = random.stream(number, Int(wind_kind) * Scale.all.size + Int(scale))
   for _ in 0..layouts {
     candidate = layout.random_layout(edit rng, scale)
@@ -89,7 +91,9 @@ fn if_worth_playing(town: Town, start: Pose, scale: Scale) -> Puzzle? {
 }
 
 // A town is dull if the answer is just the shortest route with a rest on the way. This compares
-// only the two routes that were found, so a few such towns get through on a tie (see NOTES.md).
+// only the two routes that were found, so such a town gets through if the solver picks an equally
+// quick route with more turns. In town 69 (small), it picks ffffllbbbblfff, though the shortest way
+// with one wait, ffffrffwfflfff, wins too. A stricter test would give those numbers other towns.
 fn needs_extra_turns(puzzle: Puzzle) -> Bool { turns(puzzle.best) > turns(puzzle.shortest) }
 
 fn turns(route: [Move]) -> Int {

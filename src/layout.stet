@@ -7,6 +7,7 @@ import ./moves { Pose }
 import ./town { Direction, Square, Tile, Town }
 
 // How many junctions a town has, how many ovens, and how often its wind changes if it's shifting.
+// Which town a number gets depends on the order and number of rows. See `first_worth_playing`.
 pub table Scale | across: Int | down: Int | oven_count: Int | shift_count: Int {
   small         | 3           | 2         | 2               | 1
   medium        | 4           | 3         | 3               | 2

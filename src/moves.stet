@@ -3,6 +3,9 @@ import ./town { Direction, Square, Tile, Town, widest }
 
 part proofs/moves
 
+// The searches try the moves in this order, so it decides ties: of several quickest routes, `hint`
+// and `solve` give the one with the earlier move where they first differ. The generator counts the
+// turns in the routes that were found, so another order could also give a number another town.
 pub type Move = forward | back | left | right | wait
 
 // A route of any length, for claims. Unlike a list in the running program, it can always grow.

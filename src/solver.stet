@@ -48,8 +48,9 @@ pub fn best_route_within(town: Town, start: Ox, max_moves: Int) -> List<Move>? {
 // find. Asking sooner would hold up those that are about to succeed.
 const long_search = 20_000
 
-// Tries routes in order of length, up to any `max_moves`. With `asks_if_winnable`, it asks that
-// after `long_search` visits. That never changes the answer, but a no comes far sooner.
+// Tries routes in order of length, up to any `max_moves`. With `asks_if_winnable`, it stops after
+// `long_search` visits to ask `is_winnable`. That never changes the answer, but if the ox is lost,
+// it saves the rest of the search.
 fn search_by_length(town: Town, start: Ox, max_moves: Int?, asks_if_winnable: Bool) -> List<Move>? {
   proved require belongs_in(town, start)
 

@@ -84,7 +84,7 @@ fn without_festival(town: Town) -> Town {
 }
 
 // Tests run several times slower than the game, which leaves a hint time for several searches.
-test "in any town and wind, routes of every length are ruled out within 3 seconds" {
+test "in 30 large towns and any wind, routes of every length are ruled out within 3 seconds" {
   set_time_limit(120s)
   puzzle = generator.generate(each(1..=30), :large)
   for side in Direction.all {
@@ -100,7 +100,7 @@ pub fn has_route_by_length_alone(town: Town, start: Ox) -> Bool {
   search_by_length(town, start, max_moves: none, asks_if_winnable: false) is not none
 }
 
-test "in any town, a search in order of length stays within 16 MB" {
+test "in 30 large towns, a search in order of length stays within 16 MB" {
   set_time_limit(120s)
   puzzle = generator.generate(each(1..=30), :large)
   (town, start) = (without_festival(puzzle.town), Ox { pose: puzzle.start })
