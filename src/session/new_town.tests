@@ -40,7 +40,7 @@ test "town 1 is as README.md draws it" {
   ]
 }
 
-test "town 124 is as README.md draws it, and is won by sitting out the first wind" {
+test "town 124 keeps its map and its forecast, and is won by sitting out the first wind" {
   expect answer(["new 124 shifting"]).lines()[4..16] == [
     "   v  v  v  v  v  v  v  v  v  v  v  v  v  v",
     "  ##########################################",

@@ -3,6 +3,15 @@ import ../pictures { drawn_town, puzzle_in }
 import ../puzzle { Puzzle }
 import ../session { answer }
 
+test "the first game in README.md ends as it's shown" {
+  expect answer(["new 1", "bbbbl"])
+    .ends_with("\nMove 6: b (step east), l (face south), r (face north), w (wait)")
+  expect answer(["new 1", "bbbbl", "bbbbb llffff"]).lines().last_items(2) == [
+    "Drums! Lanterns! The ox dances into the festival after 16 moves.",
+    "Nobody could do it in fewer. Type new for the next town.",
+  ]
+}
+
 test "every move is reported, and a blocked one stops the line" {
   expect answer(["fflff"]) == """
                           shoulders     haunches
