@@ -35,7 +35,6 @@ pub fn find_last_winnable(town: Town, oxen: [Ox]) -> Size? {
   for at, ox in reverse oxen {
     // Every search so far has said no, so all that they reached is lost.
     invariant has_no_way_out(town, reached.oxen)
-    invariant every i in at..oxen.size { not can_win(town, oxen[i]) }
 
     if finds_a_win(town, ox, edit reached) { return at }
   }
