@@ -72,6 +72,7 @@ Type `f` or `b` to step forward or back, `l` or `r` to turn, and `w` to wait. Yo
 moves on a line as you like, and one that's blocked costs nothing.
 
 - The ox is two squares long, and has six panels: a face, two shoulders, two haunches and a tail.
+  They all start dry, at 0.
 - After each move, even a wait, a panel that faces the wind gains 1, unless its half of the ox is
   under eaves. Houses give no shelter. At 6 a panel is soaked, and the ox is ruined.
 - A panel that faces an oven in the next square loses 2, down to 0.
@@ -157,7 +158,8 @@ kind.
 
 ## The slowest and largest known commands
 A typical town starts in under 0.1 s, and a typical hint takes under 0.01 s. These are the worst
-that were found in some 10,000 towns of each size and kind, and others may be worse still.
+searches that were found in some 10,000 towns of each size and kind, and others may be worse still.
+A very long walk takes memory too: 200,000 moves on one line take about 42 MB.
 
 | The worst | It takes | Start with | Then type |
 |-|-|-|-|
